@@ -1,0 +1,3 @@
+// Grows a stipple drawing from a grid of densities.
+
+pub module
