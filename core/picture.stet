@@ -1,0 +1,69 @@
+// A grid of densities, and the mask that says which of its cells count.
+
+import ./point { Point, max_side }
+
+pub type Side = Int where 0 <= it <= max_side
+
+pub type Picture {
+  pub readonly width: Side,
+  pub readonly height: Side,
+  mask: List<Bool>,
+  // Item i is the density inside the mask of the cells before cell i, counting row by row. Any
+  // stretch of cells is then weighed by one subtraction.
+  running: List<Int>,
+}
+
+pub type PictureError =
+  | bad_size(width: Int, height: Int)
+  | wrong_density_count(expected: Int, found: Int)
+  | wrong_mask_count(expected: Int, found: Int)
+  | negative_density(column: Int, row: Int)
+  | total_too_large
+
+pub PictureError is Shown {
+  fn text(self) -> Text {
+    match self {
+      :bad_size(width, height) => "a grid of {width} by {height} has a side outside 0 to {max_side}"
+      :wrong_density_count(expected, found) => "{found} densities were given for {expected} cells"
+      :wrong_mask_count(expected, found) => "a mask of {found} was given for {expected} cells"
+      :negative_density(column, row) => "the density in column {column} of row {row} is negative"
+      :total_too_large => "the densities add up to more than {Int.max_value()}"
+    }
+  }
+}
+
+// Both lists go row by row, and the mask is true where dots may lie. Densities outside the mask are
+// ignored, so they may hold a marker for missing data, such as -9999.
+pub fn Picture.new(width: Int, height: Int, densities: [Int], mask: [Bool]) -> Picture
+    fails PictureError {
+  cell_count = count_cells(width, height)
+  if densities.size != cell_count { fail :wrong_density_count(cell_count, densities.size) }
+  if mask.size != cell_count { fail :wrong_mask_count(cell_count, mask.size) }
+
+  var running = List.filled(cell_count + 1, 0)
+  for cell in 0..cell_count {
+    density = if mask[cell] { densities[cell] } else { 0 }
+    if density < 0 { fail :negative_density(cell % width, cell / width) }
+    running[cell + 1] = running[cell].checked_add(density) else fail :total_too_large
+  }
+
+  Picture { width, height, mask, running }
+}
+
+// Makes a picture whose mask is the whole grid.
+pub fn Picture.unmasked(width: Int, height: Int, densities: [Int]) -> Picture fails PictureError {
+  Picture.new(width, height, densities, List.filled(densities.size, true))
+}
+
+fn count_cells(width: Int, height: Int) -> Int fails PictureError {
+  if not (0 <= width <= max_side and 0 <= height <= max_side) { fail :bad_size(width, height) }
+  width * height
+}
+
+// Returns the total density inside the mask.
+pub fn Picture.total(self) -> Int { @running[@width * @height] }
+
+// Says whether the point is in a cell of the mask.
+pub fn Picture.contains(self, point: Point) -> Bool {
+  point.column() < @width and point.row() < @height and @mask[point.row() * @width + point.column()]
+}
