@@ -1,0 +1,146 @@
+// Gives each cell of a grid to the dot that's nearest to its middle.
+//
+// It never looks at a single cell. Along one row each dot wins one stretch at most, so a row is
+// solved from the few dots that may win part of it. To find those, note that a dot's territory is
+// convex and contains the dot: once it has missed a row, it can't reach any row further off.
+
+import ./point { Point, middle, units_per_cell }
+
+// The cells of one row, from column start up to but not including end.
+pub data Span { row: Int, start: Int, end: Int }
+
+// A span, and the index of the dot that's nearest to all its cells.
+pub data Run { dot: Int, span: Span }
+
+// A dot's position in hundredths of a cell.
+type Site { x: Offset, y: Offset, dot: Int }
+type Offset = Int where 0 <= it < 1_000_000_000
+
+// A site as it's seen from one row: its index, its x, and the square of its distance from the row.
+type Rival { site: Int, x: Offset, gap: Int }
+
+// Returns runs that cover the grid, row by row and from left to right. A tie goes to the leftmost
+// dot, then to the topmost, and then to the first.
+pub fn assign(width: Int, height: Int, points: [Point]) -> List<Run> {
+  require not points.is_empty()
+
+  sites = sites_from_left(points)
+  first_rows = first_rows_reached(sites, height)
+  arrivals = group_by_row(first_rows, height)
+  var runs = List<Run>(), active = List<Int>(), winners = List<Rival>()
+  for row in 0..height {
+    active = merged(active, arrivals[row])
+    find_winners(sites, active, row, edit winners)
+    add_runs(sites, winners, row, width, edit runs)
+
+    // A site that lost may still win a later row, but only if the sweep hasn't passed it yet.
+    var next = 0
+    active.retain(site => {
+      has_won = next < winners.size and winners[next].site == site
+      if has_won { next += 1 }
+      has_won or sites[site].y >= middle(row)
+    })
+  }
+
+  runs
+}
+
+fn sites_from_left(points: [Point]) -> List<Site> {
+  var sites = List.filled_by(points.size, dot => {
+    Site { x: points[dot].x.units, y: points[dot].y.units, dot }
+  })
+
+  sites.sort_by_int(site => site.x * 1_000_000_000 + site.y)
+  sites.dedup_by(site => (site.x, site.y))
+  sites
+}
+
+// Sweeps up the grid, and returns for each site a row above which it can't win anything.
+fn first_rows_reached(sites: [Site], height: Int) -> List<Int> {
+  rows_above = sites.map(site => (site.y - middle(0)).floor_div(units_per_cell))
+  arrivals = group_by_row(rows_above, height)
+  var first_rows = rows_above.map(row => row + 1)
+  var active = List<Int>(), winners = List<Rival>()
+  for row in reverse 0..height {
+    find_winners(sites, merged(active, arrivals[row]), row, edit winners)
+    active = winners.map(winner => winner.site)
+    for site in active { first_rows[site] = row }
+  }
+
+  first_rows
+}
+
+// Lists the sites that belong to each row, and leaves out any whose row is off the grid.
+fn group_by_row(rows: [Int], height: Int) -> List<List<Int>> {
+  var groups = List.filled(height, List<Int>())
+  for site, row in rows {
+    if 0 <= row < height { groups[row].push(site) }
+  }
+
+  groups
+}
+
+fn merged(sorted: [Int], others: [Int]) -> List<Int> {
+  var all = List<Int>(), done = 0
+  all.reserve(sorted.size + others.size)
+  for site in sorted {
+    while done < others.size and others[done] < site {
+      all.push(others[done])
+      done += 1
+    }
+
+    all.push(site)
+  }
+
+  all.extend(others[done..])
+  all
+}
+
+// Finds the candidates that are nearest to some stretch of the line through the middle of a row,
+// even a stretch that falls between two cells or off the grid.
+fn find_winners(sites: [Site], candidates: [Int], row: Int, edit winners: List<Rival>) {
+  winners.clear()
+  for site in candidates {
+    down = sites[site].y - middle(row)
+    rival = Rival { site, x: sites[site].x, gap: down * down }
+    if winners.last() is some(last) and last.x == rival.x {
+      if last.gap <= rival.gap { continue }
+      _ = winners.pop()
+    }
+
+    while winners.size >= 2
+        and is_hidden(winners[winners.size - 2], winners[winners.size - 1], rival) {
+      _ = winners.pop()
+    }
+
+    winners.push(rival)
+  }
+}
+
+// Says whether left and right leave no stretch of the row to the rival between them.
+fn is_hidden(left: Rival, between: Rival, right: Rival) -> Bool {
+  before = between.x - left.x
+  after = right.x - between.x
+  i128(lift(between) - lift(left)) * i128(after) >= i128(lift(right) - lift(between)) * i128(before)
+}
+
+// The square of the distance from the start of the row. Two rivals are equally near at the x that's
+// half the difference of their lifts, divided by the difference of their own x's.
+fn lift(rival: Rival) -> Int { rival.x * rival.x + rival.gap }
+
+// Returns the first column whose middle is nearer to right than to left. It may be off the grid.
+fn boundary(left: Rival, right: Rival) -> Int {
+  apart = (right.x - left.x) * units_per_cell
+  (lift(right) - lift(left) + apart).floor_div(2 * apart)
+}
+
+fn add_runs(sites: [Site], winners: [Rival], row: Int, width: Int, edit runs: List<Run>) {
+  var start = 0
+  for at, winner in winners {
+    end = if at + 1 < winners.size { min(boundary(winner, winners[at + 1]), width) } else { width }
+    if end > start {
+      runs.push(Run { dot: sites[winner.site].dot, span: Span { row, start, end } })
+      start = end
+    }
+  }
+}

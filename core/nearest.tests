@@ -1,0 +1,53 @@
+import random
+import ./plain
+import ./point { Cells, max_side }
+
+fn owners(width: Int, height: Int, points: [Point]) -> List<Int> {
+  var found = List<Int>()
+  for run in assign(width, height, points) {
+    expect run.span.start < run.span.end <= width
+    expect run.span.row * width + run.span.start == found.size
+    found.grow_by(run.span.end - run.span.start, run.dot)
+  }
+
+  found
+}
+
+fn plain_owners(width: Int, height: Int, points: [Point]) -> List<Int> {
+  List.filled_by(width * height, cell => plain.nearest_dot(points, cell % width, cell / width))
+}
+
+test "a tie goes to the leftmost dot, then the topmost, then the first" {
+  expect owners(3, 1, [Point.of_cell(2, 0), Point.of_cell(0, 0)]) == [1, 1, 0]
+  expect owners(1, 3, [Point.of_cell(0, 2), Point.of_cell(0, 0)]) == [1, 1, 0]
+  expect owners(2, 1, [Point.of_cell(1, 0), Point.of_cell(1, 0)]) == [0, 0]
+}
+
+// Positions that are multiples of half a cell make many ties, and the others make thin slivers.
+test "every cell goes to its nearest dot" (seed: u32) {
+  var rng = random.new(seed)
+  for step in [1, 25, 50, 100] {
+    width = rng.between(1, 24)
+    height = rng.between(1, 24)
+    columns = rng.between(1, width) * 100 / step
+    rows = rng.between(1, height) * 100 / step
+    points = List.filled_by(rng.between(1, 40), _ => Point {
+      x: Cells.units(width * 100 - step * (1 + rng.below(columns))),
+      y: Cells.units(step * rng.below(rows)),
+    })
+
+    expect owners(width, height, points) == plain_owners(width, height, points)
+    turned = points.map(point => Point { x: point.y, y: point.x })
+    expect owners(height, width, turned) == plain_owners(height, width, turned)
+  }
+}
+
+test "distances are exact across the widest grid" {
+  points = [Point { x: 0, y: 0 }, Point { x: 5_000_000, y: 1.99 }, Point { x: 9_999_999.99, y: 0 }]
+  runs = assign(max_side, 2, points)
+  expect runs.size == 6
+  for run in runs {
+    expect plain.nearest_dot(points, run.span.start, run.span.row) == run.dot
+    expect plain.nearest_dot(points, run.span.end - 1, run.span.row) == run.dot
+  }
+}
