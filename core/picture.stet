@@ -1,6 +1,6 @@
 // A grid of densities, and the mask that says which of its cells count.
 
-import ./point { Point, max_side }
+import ./point { Point, max_side, middle, squared_distance }
 
 pub type Side = Int where 0 <= it <= max_side
 
@@ -11,6 +11,8 @@ pub type Picture {
   // Item i is the density inside the mask of the cells before cell i, counting row by row. Any
   // stretch of cells is then weighed by one subtraction.
   running: List<Int>,
+  // For each row, the columns in which a stretch of the mask starts or ends.
+  edges: List<List<Int>>,
 }
 
 pub type PictureError =
@@ -47,7 +49,8 @@ pub fn Picture.new(width: Int, height: Int, densities: [Int], mask: [Bool]) -> P
     running[cell + 1] = running[cell].checked_add(density) else fail :total_too_large
   }
 
-  Picture { width, height, mask, running }
+  edges = List.filled_by(height, row => find_edges(mask[row * width..(row + 1) * width]))
+  Picture { width, height, mask, running, edges }
 }
 
 // Makes a picture whose mask is the whole grid.
@@ -60,10 +63,62 @@ fn count_cells(width: Int, height: Int) -> Int fails PictureError {
   width * height
 }
 
+fn find_edges(line: [Bool]) -> List<Int> {
+  var edges = List<Int>()
+  for column, is_inside in line {
+    is_interior = 0 < column < line.size - 1 and line[column - 1] and line[column + 1]
+    if is_inside and not is_interior { edges.push(column) }
+  }
+
+  edges
+}
+
 // Returns the total density inside the mask.
 pub fn Picture.total(self) -> Int { @running[@width * @height] }
 
 // Says whether the point is in a cell of the mask.
 pub fn Picture.contains(self, point: Point) -> Bool {
   point.column() < @width and point.row() < @height and @mask[point.row() * @width + point.column()]
+}
+
+// Returns the point itself if it's inside the mask, and otherwise the middle of the mask's nearest
+// cell. Returns none if the mask is empty.
+pub fn Picture.nearest_inside(self, point: Point) -> Point? {
+  if @contains(point) { return point }
+
+  var best: Point? = none
+  home = min(point.row(), @height - 1)
+  for row in reverse 0..home + 1 {
+    if is_out_of_reach(row, point, best) { break }
+    best = nearer(point, best, @nearest_in_row(point, row))
+  }
+
+  for row in home + 1..@height {
+    if is_out_of_reach(row, point, best) { break }
+    best = nearer(point, best, @nearest_in_row(point, row))
+  }
+
+  best
+}
+
+fn Picture.nearest_in_row(self, point: Point, row: Int) -> Point? {
+  column = point.column()
+  if column < @width and @mask[row * @width + column] { return Point.of_cell(column, row) }
+
+  edges = @edges[row]
+  next = edges.partition_point(edge => edge < column)
+  left = edges.get(next - 1).map(edge => Point.of_cell(edge, row))
+  right = edges.get(next).map(edge => Point.of_cell(edge, row))
+  nearer(point, left, right)
+}
+
+fn is_out_of_reach(row: Int, point: Point, best: Point?) -> Bool {
+  down = middle(row) - point.y.units
+  best is some(found) and squared_distance(point, found) <= down * down
+}
+
+fn nearer(point: Point, first: Point?, second: Point?) -> Point? {
+  a = first else return second
+  b = second else return first
+  if squared_distance(point, b) < squared_distance(point, a) { b } else { a }
 }

@@ -22,3 +22,10 @@ pub fn Point.of_cell(column: Int, row: Int) -> Point {
 
 pub fn Point.column(self) -> Int { @x.units / units_per_cell }
 pub fn Point.row(self) -> Int { @y.units / units_per_cell }
+
+// Measures in hundredths of a cell.
+pub fn squared_distance(a: Point, b: Point) -> Int {
+  across = a.x.units - b.x.units
+  down = a.y.units - b.y.units
+  across * across + down * down
+}
