@@ -2,13 +2,23 @@
 
 pub module
 
+import ./core/dot
+import ./core/drawing
 import ./core/picture
 import ./core/point
-
-pub type Side = picture.Side
+import ./core/settings
 
 pub type Cells = point.Cells
 pub type Coordinate = point.Coordinate
 pub type Point = point.Point
+
+pub type Side = picture.Side
 pub type Picture = picture.Picture
 pub type PictureError = picture.PictureError
+
+pub type Settings = settings.Settings
+pub type SettingsError = settings.SettingsError
+
+pub type Dot = dot.Dot
+pub type Drawing = drawing.Drawing
+pub type PinOutsideMask = drawing.PinOutsideMask

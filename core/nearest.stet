@@ -4,10 +4,8 @@
 // solved from the few dots that may win part of it. To find those, note that a dot's territory is
 // convex and contains the dot: once it has missed a row, it can't reach any row further off.
 
+import ./picture { Span }
 import ./point { Point, middle, units_per_cell }
-
-// The cells of one row, from column start up to but not including end.
-pub data Span { row: Int, start: Int, end: Int }
 
 // A span, and the index of the dot that's nearest to all its cells.
 pub data Run { dot: Int, span: Span }

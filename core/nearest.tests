@@ -1,5 +1,5 @@
 import random
-import ./plain
+import /tests/plain
 import ./point { Cells, max_side }
 
 fn owners(width: Int, height: Int, points: [Point]) -> List<Int> {

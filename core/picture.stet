@@ -15,6 +15,9 @@ pub type Picture {
   edges: List<List<Int>>,
 }
 
+// The cells of one row, from column start up to but not including end.
+pub data Span { row: Int, start: Int, end: Int }
+
 pub type PictureError =
   | bad_size(width: Int, height: Int)
   | wrong_density_count(expected: Int, found: Int)
@@ -75,6 +78,10 @@ fn find_edges(line: [Bool]) -> List<Int> {
 
 // Returns the total density inside the mask.
 pub fn Picture.total(self) -> Int { @running[@width * @height] }
+
+internal fn Picture.weight(self, span: Span) -> Int {
+  @running[span.row * @width + span.end] - @running[span.row * @width + span.start]
+}
 
 // Says whether the point is in a cell of the mask.
 pub fn Picture.contains(self, point: Point) -> Bool {

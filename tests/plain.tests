@@ -1,6 +1,6 @@
 // Slow and obvious versions of the package's rules, which the tests compare it with.
 
-import ./point { Point }
+import stipple { Point }
 
 // Tries every dot. A tie goes to the leftmost, then to the topmost, and then to the first.
 pub fn nearest_dot(points: [Point], column: Int, row: Int) -> Int {

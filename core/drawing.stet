@@ -1,0 +1,66 @@
+// A picture, and the dots that share it out.
+
+import ./dot { Dot }
+import ./nearest { Run }
+import ./picture { Picture }
+import ./point { Point }
+import ./settings { Settings }
+
+pub type Drawing {
+  pub readonly picture: Picture,
+  pub readonly settings: Settings,
+  pub readonly dots: List<Dot>,
+}
+
+// The index is the pin's place among the dots that were given.
+pub data PinOutsideMask { index: Int, point: Point }
+
+pub PinOutsideMask is Shown {
+  fn text(self) -> Text {
+    "the dot that's pinned at ({@point.x}, {@point.y}) is outside the mask"
+  }
+}
+
+// Starts from the given dots, or from a single dot if there are none. A free dot that's outside the
+// mask is moved to the nearest cell inside it.
+pub fn Drawing.new(take picture: Picture, settings: Settings, from: [Dot] = []) -> Drawing
+    fails PinOutsideMask {
+  var dots = fitted_to_mask(picture, from)
+  if dots.is_empty() and picture.total() > 0 {
+    point = picture.nearest_inside(Point.of_cell(picture.width / 2, picture.height / 2))
+      else panic("a mask that holds density isn't empty")
+    dots.push(Dot { point })
+  }
+
+  share_out(picture, settings, edit dots)
+  Drawing { picture, settings, dots }
+}
+
+fn fitted_to_mask(picture: Picture, dots: [Dot]) -> List<Dot> fails PinOutsideMask {
+  var fitted = List<Dot>()
+  for index, dot in dots {
+    if dot.is_pinned and not picture.contains(dot.point) {
+      fail PinOutsideMask { index, point: dot.point }
+    }
+
+    // An empty mask leaves every dot a share of 0, which is below any lower limit.
+    if picture.nearest_inside(dot.point) is some(point) { fitted.push(Dot { ..dot, point }) }
+  }
+
+  fitted
+}
+
+// Gives each dot the density of the cells that are nearest to it, and a size to match.
+fn share_out(picture: Picture, settings: Settings, edit dots: List<Dot>) {
+  if dots.is_empty() { return }
+
+  var shares = List.filled(dots.size, 0)
+  for run in nearest.assign(picture.width, picture.height, dots.map(dot => dot.point)) {
+    shares[run.dot] += picture.weight(run.span)
+  }
+
+  for index, edit dot in dots {
+    dot.share = shares[index]
+    dot.radius = settings.radius_for(dot.share, dot.is_pinned)
+  }
+}

@@ -1,0 +1,45 @@
+// How much density a dot should hold, and how large it's drawn.
+
+pub type Settings {
+  pub readonly amount: Int,
+  pub readonly lower: Int,
+  pub readonly upper: Int,
+  pub readonly radius: F64,
+} where 1 <= lower <= amount <= upper
+
+pub type SettingsError = limits_out_of_order(lower: Int, amount: Int, upper: Int) | bad_radius
+
+pub SettingsError is Shown {
+  fn text(self) -> Text {
+    match self {
+      :limits_out_of_order(lower, amount, upper) =>
+        "1 <= lower <= amount <= upper must hold, but they are {lower}, {amount} and {upper}"
+      :bad_radius => "the radius must be finite and above 0"
+    }
+  }
+}
+
+// amount is the density that one dot should represent, and radius is the size of a dot that holds
+// just that much. Unless they're given, the limits are a third of the amount below and above it.
+pub fn Settings.new(
+  amount: Int,
+  radius: F64 = 1.0,
+  lower: Int? = none,
+  upper: Int? = none,
+) -> Settings fails SettingsError {
+  // No share can be larger than an Int, so a limit that stops there means the same.
+  highest = upper else amount.saturating_add(amount / 3)
+  lowest = lower else (amount - amount / 3)
+
+  // With a lower limit of 0, a dot would have to outlive a mask that has become empty.
+  if not (1 <= lowest <= amount <= highest) { fail :limits_out_of_order(lowest, amount, highest) }
+  if not (radius.is_finite() and radius > 0.0) { fail :bad_radius }
+  Settings { amount, lower: lowest, upper: highest, radius }
+}
+
+// A dot's area is in proportion to its share, so that the ink adds up as the shares do. But a pin
+// has to stay visible on blank paper.
+internal fn Settings.radius_for(self, share: Int, is_pinned: Bool) -> F64 {
+  drawn = if is_pinned { max(share, @lower) } else { share }
+  @radius * (F64(drawn) / F64(@amount)).sqrt()
+}

@@ -1,0 +1,66 @@
+// Random inputs, and the rules that any drawing of them has to keep.
+
+import random { Rng }
+import stipple { Cells, Dot, Drawing, Picture, Point, Settings }
+import ./plain
+
+pub data Scene { width: Int, height: Int, densities: List<Int>, mask: List<Bool> }
+
+// Some scenes are nearly blank or nearly all masked out, and some have cells that outweigh a dot.
+pub fn Scene.random(edit rng: Rng) -> Scene {
+  (width, height) = (rng.between(1, 14), rng.between(1, 14))
+  inked = [0.0, 0.1, 0.6, 1.0, 1.0][rng.below(5)]
+  open = [0.0, 0.2, 0.7, 1.0, 1.0][rng.below(5)]
+  darkest = [1, 9, 200][rng.below(3)]
+  Scene {
+    width,
+    height,
+    densities: List.filled_by(width * height, _ => {
+      if rng.chance(inked) { rng.between(1, darkest) } else { 0 }
+    }),
+    mask: List.filled_by(width * height, _ => rng.chance(open)),
+  }
+}
+
+pub fn Scene.picture(self) -> Picture { Picture.new(@width, @height, @densities, @mask) }
+
+pub fn Scene.covers(self, point: Point) -> Bool {
+  (column, row) = (point.x.to_int(:floor), point.y.to_int(:floor))
+  column < @width and row < @height and @mask[row * @width + column]
+}
+
+// Free dots may be anywhere, even off the grid or on top of another.
+pub fn Scene.random_dots(self, edit rng: Rng) -> List<Dot> {
+  step = [1, 50][rng.below(2)]
+  List.filled_by([0, 1, 4, 20][rng.below(4)], _ => {
+    point = Point {
+      x: Cells.units(step * rng.below((@width + 1) * 100 / step)),
+      y: Cells.units(step * rng.below((@height + 1) * 100 / step)),
+    }
+
+    Dot { point, is_pinned: @covers(point) and rng.chance(0.3), share: rng.between(-9, 9) }
+  })
+}
+
+pub fn random_settings(edit rng: Rng) -> Settings {
+  amount = rng.between(1, [3, 40, 2000][rng.below(3)])
+  if rng.chance(0.5) { return Settings.new(amount) }
+  Settings.new(amount, lower: rng.between(1, amount), upper: rng.between(amount, 3 * amount))
+}
+
+pub fn pins(dots: [Dot]) -> List<Point> { dots.filter(dot => dot.is_pinned).map(dot => dot.point) }
+
+// Expects that the dots are inside the mask, and that each holds the cells that are nearest to it.
+pub fn Scene.expect_shared_out(self, drawing: Drawing) {
+  points = drawing.dots.map(dot => dot.point)
+  expect points.all(point => @covers(point))
+
+  var shares = List.filled(points.size, 0)
+  for cell, density in @densities {
+    if not @mask[cell] or density == 0 { continue }
+    expect not points.is_empty()
+    shares[plain.nearest_dot(points, cell % @width, cell / @width)] += density
+  }
+
+  expect drawing.dots.map(dot => dot.share) == shares
+}
