@@ -4,6 +4,7 @@ pub module
 
 import ./core/dot
 import ./core/drawing
+import ./core/fate
 import ./core/picture
 import ./core/point
 import ./core/settings
@@ -20,5 +21,6 @@ pub type Settings = settings.Settings
 pub type SettingsError = settings.SettingsError
 
 pub type Dot = dot.Dot
+pub type Fate = fate.Fate
 pub type Drawing = drawing.Drawing
 pub type PinOutsideMask = drawing.PinOutsideMask

@@ -1,15 +1,19 @@
 // A picture, and the dots that share it out.
 
 import ./dot { Dot }
+import ./fate { Fate, successors }
 import ./nearest { Run }
 import ./picture { Picture }
 import ./point { Point }
+import ./round
 import ./settings { Settings }
 
 pub type Drawing {
   pub readonly picture: Picture,
   pub readonly settings: Settings,
   pub readonly dots: List<Dot>,
+  // The cells that make up each dot's share.
+  runs: List<Run>,
 }
 
 // The index is the pin's place among the dots that were given.
@@ -32,8 +36,26 @@ pub fn Drawing.new(take picture: Picture, settings: Settings, from: [Dot] = []) 
     dots.push(Dot { point })
   }
 
-  share_out(picture, settings, edit dots)
-  Drawing { picture, settings, dots }
+  runs = share_out(picture, settings, edit dots)
+  Drawing { picture, settings, dots, runs }
+}
+
+// Runs one round, and returns what became of each dot that the drawing had before it.
+pub fn Drawing.step(edit self) -> List<Fate> {
+  fates = round.plan(@picture, @settings, @dots, @runs)
+  @dots = successors(@dots, fates)
+  @runs = share_out(@picture, @settings, edit @dots)
+  fates
+}
+
+// Runs rounds until one changes nothing, and says whether that happened within max_rounds. The
+// drawing keeps all its rules either way, and another call carries on from there.
+pub fn Drawing.settle(edit self, max_rounds: Size = 500) -> Bool {
+  for _ in 0..max_rounds {
+    if @step().all(fate => fate is :stayed) { return true }
+  }
+
+  false
 }
 
 fn fitted_to_mask(picture: Picture, dots: [Dot]) -> List<Dot> fails PinOutsideMask {
@@ -51,16 +73,17 @@ fn fitted_to_mask(picture: Picture, dots: [Dot]) -> List<Dot> fails PinOutsideMa
 }
 
 // Gives each dot the density of the cells that are nearest to it, and a size to match.
-fn share_out(picture: Picture, settings: Settings, edit dots: List<Dot>) {
-  if dots.is_empty() { return }
+fn share_out(picture: Picture, settings: Settings, edit dots: List<Dot>) -> List<Run> {
+  if dots.is_empty() { return [] }
 
+  runs = nearest.assign(picture.width, picture.height, dots.map(dot => dot.point))
   var shares = List.filled(dots.size, 0)
-  for run in nearest.assign(picture.width, picture.height, dots.map(dot => dot.point)) {
-    shares[run.dot] += picture.weight(run.span)
-  }
+  for run in runs { shares[run.dot] += picture.weight(run.span) }
 
   for index, edit dot in dots {
     dot.share = shares[index]
     dot.radius = settings.radius_for(dot.share, dot.is_pinned)
   }
+
+  runs
 }

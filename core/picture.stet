@@ -1,5 +1,6 @@
 // A grid of densities, and the mask that says which of its cells count.
 
+import ./mass { Mass }
 import ./point { Point, max_side, middle, squared_distance }
 
 pub type Side = Int where 0 <= it <= max_side
@@ -81,6 +82,21 @@ pub fn Picture.total(self) -> Int { @running[@width * @height] }
 
 internal fn Picture.weight(self, span: Span) -> Int {
   @running[span.row * @width + span.end] - @running[span.row * @width + span.start]
+}
+
+internal fn Picture.mass(self, span: Span) -> Mass {
+  weight = @weight(span)
+  if weight == 0 { return Mass {} }
+
+  running = @running[span.row * @width + span.start..span.row * @width + span.end + 1]
+  var columns = i128(0), inked = 0
+  for at in 1..running.size {
+    density = running[at] - running[at - 1]
+    columns += i128(density) * i128(span.start + at - 1)
+    inked += Int(density > 0)
+  }
+
+  Mass { weight, columns, rows: i128(weight) * i128(span.row), inked }
 }
 
 // Says whether the point is in a cell of the mask.

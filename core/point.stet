@@ -29,3 +29,8 @@ pub fn squared_distance(a: Point, b: Point) -> Int {
   down = a.y.units - b.y.units
   across * across + down * down
 }
+
+// Measures in cells.
+pub fn distance(a: Point, b: Point) -> F64 {
+  F64(squared_distance(a, b)).sqrt() / F64(units_per_cell)
+}

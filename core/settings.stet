@@ -5,9 +5,13 @@ pub type Settings {
   pub readonly lower: Int,
   pub readonly upper: Int,
   pub readonly radius: F64,
+  pub readonly tolerance: F64,
 } where 1 <= lower <= amount <= upper
 
-pub type SettingsError = limits_out_of_order(lower: Int, amount: Int, upper: Int) | bad_radius
+pub type SettingsError =
+  | limits_out_of_order(lower: Int, amount: Int, upper: Int)
+  | bad_radius
+  | bad_tolerance
 
 pub SettingsError is Shown {
   fn text(self) -> Text {
@@ -15,17 +19,21 @@ pub SettingsError is Shown {
       :limits_out_of_order(lower, amount, upper) =>
         "1 <= lower <= amount <= upper must hold, but they are {lower}, {amount} and {upper}"
       :bad_radius => "the radius must be finite and above 0"
+      :bad_tolerance => "the tolerance must be finite and at least 0"
     }
   }
 }
 
 // amount is the density that one dot should represent, and radius is the size of a dot that holds
 // just that much. Unless they're given, the limits are a third of the amount below and above it.
+// A dot stays put when it's within tolerance of its center, as a fraction of the width of its
+// share.
 pub fn Settings.new(
   amount: Int,
   radius: F64 = 1.0,
   lower: Int? = none,
   upper: Int? = none,
+  tolerance: F64 = 0.02,
 ) -> Settings fails SettingsError {
   // No share can be larger than an Int, so a limit that stops there means the same.
   highest = upper else amount.saturating_add(amount / 3)
@@ -34,7 +42,8 @@ pub fn Settings.new(
   // With a lower limit of 0, a dot would have to outlive a mask that has become empty.
   if not (1 <= lowest <= amount <= highest) { fail :limits_out_of_order(lowest, amount, highest) }
   if not (radius.is_finite() and radius > 0.0) { fail :bad_radius }
-  Settings { amount, lower: lowest, upper: highest, radius }
+  if not (tolerance.is_finite() and tolerance >= 0.0) { fail :bad_tolerance }
+  Settings { amount, lower: lowest, upper: highest, radius, tolerance }
 }
 
 // A dot's area is in proportion to its share, so that the ink adds up as the shares do. But a pin

@@ -17,6 +17,10 @@ test "a radius that can't be drawn is refused" {
   expect Settings.new(10, radius: each(0.0, -1.0, 0.0 / 0.0, F64.infinity())) fails :bad_radius
 }
 
+test "a tolerance that isn't a distance is refused" {
+  expect Settings.new(10, tolerance: each(-0.1, 0.0 / 0.0, F64.infinity())) fails :bad_tolerance
+}
+
 test "four times the share is twice the radius, and a pin never shrinks to nothing" {
   settings = Settings.new(100, radius: 3.0, lower: 25)
   expect settings.radius_for(100, false) == 3.0

@@ -1,0 +1,19 @@
+// What a round does to each dot.
+
+import ./dot { Dot }
+import ./point { Point }
+
+pub type Fate = stayed | moved(to: Point)
+
+// Returns the dots that follow from these fates, in order. Their shares aren't worked out yet.
+pub fn successors(dots: [Dot], fates: [Fate]) -> List<Dot> {
+  var next = List<Dot>()
+  for index, dot in dots {
+    match fates[index] {
+      :stayed => next.push(Dot { point: dot.point, is_pinned: dot.is_pinned })
+      :moved(point) => next.push(Dot { point })
+    }
+  }
+
+  next
+}

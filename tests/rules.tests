@@ -1,0 +1,39 @@
+// Checks every rule in NOTES.md after each round, on random pictures.
+
+import random
+import stipple { Dot, Drawing, Fate, Point }
+import ./scene { Scene, pins, random_settings }
+
+// Returns where the dots should be after these fates, having checked that each fate was allowed.
+fn replay(before: Drawing, fates: [Fate]) -> List<Point> {
+  expect fates.size == before.dots.size
+  var points = List<Point>()
+  for index, dot in before.dots {
+    match fates[index] {
+      :stayed => points.push(dot.point)
+      :moved(point) => {
+        expect not dot.is_pinned and point != dot.point
+        points.push(point)
+      }
+    }
+  }
+
+  points
+}
+
+fn expect_lawful_rounds(scene: Scene, edit drawing: Drawing, rounds: Int) {
+  for _ in 0..rounds {
+    before = drawing
+    fates = drawing.step()
+    expect drawing.dots.map(dot => dot.point) == replay(before, fates)
+    expect pins(drawing.dots) == pins(before.dots)
+    scene.expect_shared_out(drawing)
+  }
+}
+
+test "every round keeps the rules" (seed: u32) {
+  var rng = random.new(seed)
+  scene = Scene.random(edit rng)
+  var drawing = Drawing.new(scene.picture(), random_settings(edit rng), scene.random_dots(edit rng))
+  expect_lawful_rounds(scene, edit drawing, 6)
+}
