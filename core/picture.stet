@@ -84,11 +84,26 @@ internal fn Picture.weight(self, span: Span) -> Int {
   @running[span.row * @width + span.end] - @running[span.row * @width + span.start]
 }
 
+// Drops the cells without density from both ends of a span. Returns none if that's all of them.
+internal fn Picture.trimmed(self, span: Span) -> Span? {
+  if @weight(span) == 0 { return none }
+
+  running = @running_along(span)
+  start = span.start + running.partition_point(sum => sum == running[0]) - 1
+  end = span.start + running.partition_point(sum => sum < running[running.size - 1])
+  Span { row: span.row, start, end }
+}
+
+// Returns the running total before each cell of the span, and after the last.
+fn Picture.running_along(self, span: Span) -> [Int] {
+  @running[span.row * @width + span.start..span.row * @width + span.end + 1]
+}
+
 internal fn Picture.mass(self, span: Span) -> Mass {
   weight = @weight(span)
   if weight == 0 { return Mass {} }
 
-  running = @running[span.row * @width + span.start..span.row * @width + span.end + 1]
+  running = @running_along(span)
   var columns = i128(0), inked = 0
   for at in 1..running.size {
     density = running[at] - running[at - 1]

@@ -15,6 +15,12 @@ fn replay(before: Drawing, fates: [Fate]) -> List<Point> {
         expect not dot.is_pinned and point != dot.point
         points.push(point)
       }
+      :split(offspring) => {
+        expect dot.share > before.settings.upper
+        if dot.is_pinned { points.push(dot.point) }
+        points.extend(offspring)
+        expect offspring.size + Int(dot.is_pinned) >= 2
+      }
     }
   }
 
