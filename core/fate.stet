@@ -4,7 +4,7 @@ import ./dot { Dot }
 import ./point { Point }
 
 // A free dot that splits is replaced by the new dots. A pinned one stays, and they follow it.
-pub type Fate = stayed | moved(to: Point) | split(into: List<Point>)
+pub type Fate = stayed | moved(to: Point) | split(into: List<Point>) | removed
 
 // Returns the dots that follow from these fates, in order. Their shares aren't worked out yet.
 pub fn successors(dots: [Dot], fates: [Fate]) -> List<Dot> {
@@ -17,6 +17,7 @@ pub fn successors(dots: [Dot], fates: [Fate]) -> List<Dot> {
         if dot.is_pinned { next.push(Dot.pinned(dot.point)) }
         for point in points { next.push(Dot { point }) }
       }
+      :removed => {}
     }
   }
 

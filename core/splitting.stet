@@ -27,9 +27,7 @@ pub fn offspring(picture: Picture, settings: Settings, dot: Dot, spans: [Span]) 
   var rng = random.stream(dot.point.x.units, dot.point.y.units)
   count = max(2, part_of(dot.share, 1, settings.amount))
   var points = List<Point>()
-  var pieces: List<Piece> = [
-    Piece { spans: spans.filter_map(span => picture.trimmed(span)), count },
-  ]
+  var pieces: List<Piece> = [Piece { spans, count }]
   while pieces.pop() is some(piece) {
     if halve(picture, piece, edit rng) is some((low, high)) {
       pieces.push(high)

@@ -21,6 +21,7 @@ fn replay(before: Drawing, fates: [Fate]) -> List<Point> {
         points.extend(offspring)
         expect offspring.size + Int(dot.is_pinned) >= 2
       }
+      :removed => expect dot.share < before.settings.lower and not dot.is_pinned
     }
   }
 
