@@ -8,7 +8,7 @@ import ./picture { Picture }
 import ./removing
 import ./settings { Settings }
 import ./splitting
-import ./territory { survey }
+import ./territory { Territory, survey }
 
 pub fn plan(picture: Picture, settings: Settings, dots: [Dot], runs: [Run]) -> List<Fate> {
   is_unbalanced = dots.map(dot => is_overloaded(settings, dot) or is_starved(settings, dot))
@@ -21,22 +21,40 @@ pub fn plan(picture: Picture, settings: Settings, dots: [Dot], runs: [Run]) -> L
   })
 
   for index in worst_first(settings, dots, is_unbalanced) {
-    dot = dots[index]
-    territory = territories[index]
-
-    // If a whole patch of starved dots went at once, it would leave a hole.
-    is_crowded = territory.neighbors.any(neighbor => fates[neighbor] is :split(_) | :removed)
-    if is_overloaded(settings, dot) {
-      if splitting.offspring(picture, settings, dot, territory.spans) is some(points) {
-        fates[index] = :split(points)
-      }
-    } else if dot.share == 0
-        or (not is_crowded and removing.can_be_absorbed(picture, settings, dots, territory)) {
-      fates[index] = :removed
+    if should_wait(settings, dots[index], territories[index], fates) { continue }
+    if remedy(picture, settings, dots, index, territories[index]) is some(fate) {
+      fates[index] = fate
     }
   }
 
   fates
+}
+
+// A neighbor's split or removal may be enough for this dot too. If a whole patch acted at once, it
+// would overshoot and leave a clump or a hole. That can't happen to a dot that's empty or worth
+// two.
+fn should_wait(settings: Settings, dot: Dot, territory: Territory, fates: [Fate]) -> Bool {
+  if dot.share == 0 or dot.share / 2 >= settings.amount { return false }
+  territory.neighbors.any(neighbor => fates[neighbor] is :split(_) | :removed)
+}
+
+// Returns the split or the removal that a dot needs, if it can have it.
+fn remedy(
+  picture: Picture,
+  settings: Settings,
+  dots: [Dot],
+  index: Int,
+  territory: Territory,
+) -> Fate? {
+  dot = dots[index]
+  if is_overloaded(settings, dot) {
+    :split(try splitting.offspring(picture, settings, dot, territory.spans))
+  } else if is_starved(settings, dot)
+      and removing.can_be_absorbed(picture, settings, dots, territory) {
+    :removed
+  } else {
+    none
+  }
 }
 
 fn is_overloaded(settings: Settings, dot: Dot) -> Bool { dot.share > settings.upper }

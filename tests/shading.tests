@@ -1,0 +1,37 @@
+// Checks that settled drawings look like their pictures.
+
+import stipple { Drawing, Picture, Settings }
+
+const side = 120
+
+fn picture_of(density: fn(Int, Int) -> Int) -> Picture {
+  Picture.unmasked(
+    side,
+    side,
+    List.filled_by(side * side, cell => density(cell % side, cell / side)),
+  )
+}
+
+fn settled(take drawing: Drawing) -> Drawing {
+  expect drawing.settle(max_rounds: 80)
+  drawing
+}
+
+fn is_within(percent: Int, found: Int, ideal: Int) -> Bool {
+  (found - ideal).abs() * 100 <= percent * ideal
+}
+
+test "each band of a gradient gets the dots that its density is worth" {
+  drawing = settled(Drawing.new(picture_of((x, _) => 61 + 2 * x), Settings.new(3600)))
+  expect drawing.dots.all(dot => 2400 <= dot.share <= 4800)
+  for band, ideal in [90, 150, 210, 270] {
+    expect is_within(8, drawing.dots.count(dot => dot.point.column() / 30 == band), ideal)
+  }
+}
+
+test "dots that are all a little overloaded don't all split" {
+  settings = Settings.new(3600)
+  pale = settled(Drawing.new(picture_of((_, _) => 100), settings))
+  darker = settled(Drawing.new(picture_of((_, _) => 145), settings, from: pale.dots))
+  expect is_within(15, darker.dots.size, 580)
+}
