@@ -104,14 +104,15 @@ internal fn Picture.mass(self, span: Span) -> Mass {
   if weight == 0 { return Mass {} }
 
   running = @running_along(span)
-  var columns = i128(0), inked = 0
+  var columns = i128(0), squares = 0.0, inked = 0
   for at in 1..running.size {
     density = running[at] - running[at - 1]
     columns += i128(density) * i128(span.start + at - 1)
+    squares += F64(density) * F64(density)
     inked += Int(density > 0)
   }
 
-  Mass { weight, columns, rows: i128(weight) * i128(span.row), inked }
+  Mass { weight, columns, rows: i128(weight) * i128(span.row), squares, inked }
 }
 
 // Says whether the point is in a cell of the mask.

@@ -35,3 +35,10 @@ test "dots that are all a little overloaded don't all split" {
   darker = settled(Drawing.new(picture_of((_, _) => 145), settings, from: pale.dots))
   expect is_within(15, darker.dots.size, 580)
 }
+
+test "dark spots on a pale ground come to rest, and keep their dots" {
+  spots = picture_of((x, y) => if x % 40 < 16 and y % 40 < 16 { 255 } else { 5 })
+  drawing = settled(Drawing.new(spots, Settings.new(2040)))
+  in_spots = drawing.dots.count(dot => dot.point.column() % 40 < 16 and dot.point.row() % 40 < 16)
+  expect is_within(8, in_spots, 288)
+}
