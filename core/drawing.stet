@@ -14,6 +14,8 @@ pub type Drawing {
   pub readonly dots: List<Dot>,
   // The cells that make up each dot's share.
   runs: List<Run>,
+  // The number of rounds that have been run on this picture.
+  pub readonly rounds: Int = 0,
 }
 
 // The index is the pin's place among the dots that were given.
@@ -42,7 +44,9 @@ pub fn Drawing.new(take picture: Picture, settings: Settings, from: [Dot] = []) 
 
 // Runs one round, and returns what became of each dot that the drawing had before it.
 pub fn Drawing.step(edit self) -> List<Fate> {
-  fates = round.plan(@picture, @settings, @dots, @runs)
+  fates =
+    round.plan(@picture, @settings, @dots, @runs, is_winding_down: @rounds >= @settings.patience)
+  @rounds += 1
   @dots = successors(@dots, fates)
   @runs = share_out(@picture, @settings, edit @dots)
   fates

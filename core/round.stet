@@ -10,15 +10,27 @@ import ./settings { Settings }
 import ./splitting
 import ./territory { Territory, survey }
 
-pub fn plan(picture: Picture, settings: Settings, dots: [Dot], runs: [Run]) -> List<Fate> {
-  is_unbalanced = dots.map(dot => is_overloaded(settings, dot) or is_starved(settings, dot))
-  territories = survey(picture, runs, is_unbalanced)
-  var fates = List.filled_by(dots.size, index => {
-    match moving.destination(picture, settings, dots[index], territories[index].mass) {
-      some(point) => Fate.moved(point)
-      none => Fate.stayed
-    }
+pub fn plan(
+  picture: Picture,
+  settings: Settings,
+  dots: [Dot],
+  runs: [Run],
+  is_winding_down: Bool,
+) -> List<Fate> {
+  is_unbalanced = dots.map(dot => {
+    is_overloaded(settings, dot)
+      or (is_starved(settings, dot) and (dot.share == 0 or not is_winding_down))
   })
+
+  territories = survey(picture, runs, is_unbalanced)
+  var fates = List.filled(dots.size, Fate.stayed)
+  if not is_winding_down {
+    for index, dot in dots {
+      if moving.destination(picture, settings, dot, territories[index].mass) is some(point) {
+        fates[index] = :moved(point)
+      }
+    }
+  }
 
   for index in worst_first(settings, dots, is_unbalanced) {
     if should_wait(settings, dots[index], territories[index], fates) { continue }

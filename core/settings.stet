@@ -6,6 +6,7 @@ pub type Settings {
   pub readonly upper: Int,
   pub readonly radius: F64,
   pub readonly tolerance: F64,
+  pub readonly patience: Size,
 } where 1 <= lower <= amount <= upper
 
 pub type SettingsError =
@@ -24,16 +25,20 @@ pub SettingsError is Shown {
   }
 }
 
-// amount is the density that one dot should represent, and radius is the size of a dot that holds
-// just that much. Unless they're given, the limits are a third of the amount below and above it.
-// A dot stays put when it's within tolerance of its center, as a fraction of the width of its
-// share.
+// - amount is the density that one dot should represent.
+// - radius is the size, in cells, of a dot that holds just that much.
+// - lower and upper are the limits on a share. They default to a third below and above the amount.
+// - tolerance is how far a dot may rest from its center, as a fraction of the width of its share.
+//   It's widened at hard edges in the picture.
+// - patience is how many rounds a picture gets before the drawing winds down. From then on dots
+//   only split, or go if they're empty, so that a few restless ones can't keep it going.
 pub fn Settings.new(
   amount: Int,
   radius: F64 = 1.0,
   lower: Int? = none,
   upper: Int? = none,
   tolerance: F64 = 0.02,
+  patience: Size = 100,
 ) -> Settings fails SettingsError {
   // No share can be larger than an Int, so a limit that stops there means the same.
   highest = upper else amount.saturating_add(amount / 3)
@@ -43,7 +48,7 @@ pub fn Settings.new(
   if not (1 <= lowest <= amount <= highest) { fail :limits_out_of_order(lowest, amount, highest) }
   if not (radius.is_finite() and radius > 0.0) { fail :bad_radius }
   if not (tolerance.is_finite() and tolerance >= 0.0) { fail :bad_tolerance }
-  Settings { amount, lower: lowest, upper: highest, radius, tolerance }
+  Settings { amount, lower: lowest, upper: highest, radius, tolerance, patience }
 }
 
 // A dot's area is in proportion to its share, so that the ink adds up as the shares do. But a pin

@@ -2,6 +2,7 @@
 
 import random
 import stipple { Dot, Drawing, Fate, Point }
+import ./plain
 import ./scene { Scene, pins, random_settings }
 
 // Returns where the dots should be after these fates, having checked that each fate was allowed.
@@ -43,4 +44,19 @@ test "every round keeps the rules" (seed: u32) {
   scene = Scene.random(edit rng)
   var drawing = Drawing.new(scene.picture(), random_settings(edit rng), scene.random_dots(edit rng))
   expect_lawful_rounds(scene, edit drawing, 6)
+}
+
+test "every drawing settles, and only a single cell can then be over the limit" (seed: u32) {
+  var rng = random.new(seed)
+  scene = Scene.random(edit rng)
+  var drawing = Drawing.new(scene.picture(), random_settings(edit rng), scene.random_dots(edit rng))
+  expect drawing.settle()
+  scene.expect_shared_out(drawing)
+
+  points = drawing.dots.map(dot => dot.point)
+  for cell, density in scene.densities {
+    if not scene.mask[cell] or density == 0 { continue }
+    share = drawing.dots[plain.nearest_dot(points, cell % scene.width, cell / scene.width)].share
+    expect share <= drawing.settings.upper or share == density
+  }
 }

@@ -45,7 +45,13 @@ pub fn Scene.random_dots(self, edit rng: Rng) -> List<Dot> {
 pub fn random_settings(edit rng: Rng) -> Settings {
   amount = rng.between(1, [3, 40, 2000][rng.below(3)])
   if rng.chance(0.5) { return Settings.new(amount) }
-  Settings.new(amount, lower: rng.between(1, amount), upper: rng.between(amount, 3 * amount))
+  Settings.new(
+    amount,
+    lower: rng.between(1, amount),
+    upper: rng.between(amount, 3 * amount),
+    tolerance: [0.0, 0.02][rng.below(2)],
+    patience: [0, 3, 100][rng.below(3)],
+  )
 }
 
 pub fn pins(dots: [Dot]) -> List<Point> { dots.filter(dot => dot.is_pinned).map(dot => dot.point) }

@@ -42,3 +42,10 @@ test "dark spots on a pale ground come to rest, and keep their dots" {
   in_spots = drawing.dots.count(dot => dot.point.column() % 40 < 16 and dot.point.row() % 40 < 16)
   expect is_within(8, in_spots, 288)
 }
+
+test "limits too narrow to meet still end in a drawing that's at rest" {
+  settings = Settings.new(9000, lower: 8900, upper: 9100, patience: 10)
+  drawing = settled(Drawing.new(picture_of((x, y) => x + y), settings))
+  expect drawing.rounds > 10
+  expect drawing.dots.all(dot => 0 < dot.share <= 9100)
+}
