@@ -42,6 +42,12 @@ pub fn Drawing.new(take picture: Picture, settings: Settings, from: [Dot] = []) 
   Drawing { picture, settings, dots, runs }
 }
 
+// Swaps in another picture, and keeps the dots as Drawing.new does. They have their new shares at
+// once, and settle adapts them. If a pin is outside the new mask, nothing changes.
+pub fn Drawing.set_picture(edit self, take picture: Picture) fails PinOutsideMask {
+  self = Drawing.new(picture, @settings, from: @dots)
+}
+
 // Runs one round, and returns what became of each dot that the drawing had before it.
 pub fn Drawing.step(edit self) -> List<Fate> {
   fates =

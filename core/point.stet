@@ -1,5 +1,7 @@
 // Positions on a grid. They're whole hundredths of a cell, so that distances compare exactly.
 
+import json { Json }
+
 // The most cells on one side of a grid. The square of any distance then fits in an Int.
 pub const max_side = 10_000_000
 
@@ -10,6 +12,7 @@ pub type Coordinate = Cells where 0 <= it < 10_000_000
 
 // The cell in column 3 and row 5 reaches from (3, 5) up to (4, 6), which it doesn't include.
 pub data Point { x: Coordinate, y: Coordinate }
+pub Point is Json
 
 // Returns the middle of a column or a row, in hundredths.
 pub fn middle(index: Int) -> Int { index * units_per_cell + units_per_cell / 2 }

@@ -1,7 +1,7 @@
 // Checks every rule in NOTES.md after each round, on random pictures.
 
 import random
-import stipple { Dot, Drawing, Fate, Point }
+import stipple { Dot, Drawing, Fate, PinOutsideMask, Point }
 import ./plain
 import ./scene { Scene, pins, random_settings }
 
@@ -39,11 +39,24 @@ fn expect_lawful_rounds(scene: Scene, edit drawing: Drawing, rounds: Int) {
   }
 }
 
-test "every round keeps the rules" (seed: u32) {
+test "every round keeps the rules, before and after the picture changes" (seed: u32) {
   var rng = random.new(seed)
   scene = Scene.random(edit rng)
   var drawing = Drawing.new(scene.picture(), random_settings(edit rng), scene.random_dots(edit rng))
   expect_lawful_rounds(scene, edit drawing, 6)
+
+  next = Scene.random(edit rng)
+  before = drawing
+  if pins(before.dots).all(pin => next.covers(pin)) {
+    drawing.set_picture(next.picture())
+    next.expect_shared_out(drawing)
+    expect pins(drawing.dots) == pins(before.dots)
+    expect_lawful_rounds(next, edit drawing, 6)
+  } else {
+    expect drawing.set_picture(next.picture()) fails PinOutsideMask { .. }
+    expect drawing.dots == before.dots
+    expect_lawful_rounds(scene, edit drawing, 1)
+  }
 }
 
 test "every drawing settles, and only a single cell can then be over the limit" (seed: u32) {
