@@ -15,6 +15,13 @@ pub type Picture {
   // For each row, the columns in which a stretch of the mask starts or ends.
   edges: List<List<Int>>,
 }
+  claim @running.size == @width * @height + 1
+    and @running[0] == 0
+    and @running[@width * @height] >= 0
+  claim @mask.size == @width * @height and @edges.size == @height
+  claim every row, columns in @edges {
+    every column in columns { 0 <= column < @width and @mask[row * @width + column] }
+  }
 
 // The cells of one row, from column start up to but not including end.
 pub data Span { row: Int, start: Int, end: Int }
@@ -42,12 +49,33 @@ pub PictureError is Shown {
 // ignored, so they may hold a marker for missing data, such as -9999.
 pub fn Picture.new(width: Int, height: Int, densities: [Int], mask: [Bool]) -> Picture
     fails PictureError {
+  claim succeeds
+    == (0 <= width <= max_side
+      and 0 <= height <= max_side
+      and densities.size == width * height
+      and mask.size == width * height
+      and (every cell, density in densities { density >= 0 or not mask[cell] })
+      and masked_total(densities, mask, densities.size) <= Int.max_value())
+
+  claim if succeeds {
+    result.total() == masked_total(densities, mask, densities.size)
+  }
+
+  claim if succeeds {
+    every point: Point {
+      (column, row) = (point.x.units / 100, point.y.units / 100)
+      result.contains(point) == (column < width and row < height and mask[row * width + column])
+    }
+  }
+
   cell_count = count_cells(width, height)
   if densities.size != cell_count { fail :wrong_density_count(cell_count, densities.size) }
   if mask.size != cell_count { fail :wrong_mask_count(cell_count, mask.size) }
 
   var running = List.filled(cell_count + 1, 0)
   for cell in 0..cell_count {
+    invariant running[cell] == masked_total(densities, mask, cell)
+
     density = if mask[cell] { densities[cell] } else { 0 }
     if density < 0 { fail :negative_density(cell % width, cell / width) }
     running[cell + 1] = running[cell].checked_add(density) else fail :total_too_large
@@ -55,6 +83,12 @@ pub fn Picture.new(width: Int, height: Int, densities: [Int], mask: [Bool]) -> P
 
   edges = List.filled_by(height, row => find_edges(mask[row * width..(row + 1) * width]))
   Picture { width, height, mask, running, edges }
+}
+
+// The density inside the mask, among the first count cells.
+spec fn masked_total(densities: [Int], mask: [Bool], count: Int) -> Int {
+  range_list(0, count)
+    .sum(cell => if mask.get(cell) == true { densities.get(cell) else 0 } else { 0 })
 }
 
 // Makes a picture whose mask is the whole grid.
@@ -68,6 +102,8 @@ fn count_cells(width: Int, height: Int) -> Int fails PictureError {
 }
 
 fn find_edges(line: [Bool]) -> List<Int> {
+  claim every column in result { 0 <= column < line.size and line[column] }
+
   var edges = List<Int>()
   for column, is_inside in line {
     is_interior = 0 < column < line.size - 1 and line[column - 1] and line[column + 1]
@@ -123,6 +159,9 @@ pub fn Picture.contains(self, point: Point) -> Bool {
 // Returns the point itself if it's inside the mask, and otherwise the middle of the mask's nearest
 // cell. Returns none if the mask is empty.
 pub fn Picture.nearest_inside(self, point: Point) -> Point? {
+  claim if result is some(found) { @contains(found) }
+  claim if @contains(point) { result == point }
+
   if @contains(point) { return point }
 
   var best: Point? = none
@@ -141,6 +180,9 @@ pub fn Picture.nearest_inside(self, point: Point) -> Point? {
 }
 
 fn Picture.nearest_in_row(self, point: Point, row: Int) -> Point? {
+  require 0 <= row < @height
+  claim if result is some(found) { @contains(found) }
+
   column = point.column()
   if column < @width and @mask[row * @width + column] { return Point.of_cell(column, row) }
 
