@@ -7,3 +7,13 @@ pub Dot is Json
 
 // Makes a dot that never moves or disappears.
 pub fn Dot.pinned(point: Point) -> Dot { Dot { point, is_pinned: true } }
+
+// Says that two lists differ only in their shares and sizes.
+pub spec fn same_places(a: [Dot], b: [Dot]) -> Bool {
+  a.size == b.size and every at, dot in a {
+    dot.point == b[at].point and dot.is_pinned == b[at].is_pinned
+  }
+}
+
+// Where the pinned dots are, in order.
+pub spec fn pins(dots: [Dot]) -> [Point] { dots.filter(dot => dot.is_pinned).map(dot => dot.point) }

@@ -1,7 +1,7 @@
 // A picture, and the dots that share it out.
 
-import ./dot { Dot }
-import ./fate { Fate, successors }
+import ./dot { Dot, pins, same_places }
+import ./fate { Fate, is_lawful, lawful_outcome, outcome, successors }
 import ./nearest { Run }
 import ./picture { Picture }
 import ./point { Point }
@@ -17,6 +17,9 @@ pub type Drawing {
   // The number of rounds that have been run on this picture.
   pub readonly rounds: Int = 0,
 }
+  claim @dots.sum(dot => dot.share) == @picture.total()
+  claim every dot in @dots { @picture.contains(dot.point) }
+  claim every pub method { pins(@dots) == pins(old @dots) }
 
 // The index is the pin's place among the dots that were given.
 pub data PinOutsideMask { index: Int, point: Point }
@@ -31,6 +34,12 @@ pub PinOutsideMask is Shown {
 // mask is moved to the nearest cell inside it.
 pub fn Drawing.new(take picture: Picture, settings: Settings, from: [Dot] = []) -> Drawing
     fails PinOutsideMask {
+  claim fails == from.any(dot => dot.is_pinned and not picture.contains(dot.point))
+  claim if succeeds { pins(result.dots) == pins(from) }
+  claim if succeeds {
+    identical(result.picture, old picture) and identical(result.settings, settings)
+  }
+
   var dots = fitted_to_mask(picture, from)
   if dots.is_empty() and picture.total() > 0 {
     point = picture.nearest_inside(Point.of_cell(picture.width / 2, picture.height / 2))
@@ -45,13 +54,21 @@ pub fn Drawing.new(take picture: Picture, settings: Settings, from: [Dot] = []) 
 // Swaps in another picture, and keeps the dots as Drawing.new does. They have their new shares at
 // once, and settle adapts them. If a pin is outside the new mask, nothing changes.
 pub fn Drawing.set_picture(edit self, take picture: Picture) fails PinOutsideMask {
+  claim if succeeds { identical(@picture, old picture) } else { identical(self, old self) }
+
   self = Drawing.new(picture, @settings, from: @dots)
 }
 
 // Runs one round, and returns what became of each dot that the drawing had before it.
 pub fn Drawing.step(edit self) -> List<Fate> {
+  claim result.size == old @dots.size
+  claim every index, dot in old @dots { is_lawful(@picture, @settings, dot, result[index]) }
+  claim same_places(@dots, outcome(old @dots, result, result.size))
+  claim identical(@picture, old @picture) and identical(@settings, old @settings)
+
   fates =
     round.plan(@picture, @settings, @dots, @runs, is_winding_down: @rounds >= @settings.patience)
+  proof lawful_outcome(@picture, @settings, @dots, fates, fates.size)
   @rounds += 1
   @dots = successors(@dots, fates)
   @runs = share_out(@picture, @settings, edit @dots)
@@ -69,6 +86,12 @@ pub fn Drawing.settle(edit self, max_rounds: Size = 500) -> Bool {
 }
 
 fn fitted_to_mask(picture: Picture, dots: [Dot]) -> List<Dot> fails PinOutsideMask {
+  claim fails == dots.any(dot => dot.is_pinned and not picture.contains(dot.point))
+  claim if succeeds { pins(result) == pins(dots) }
+  claim if succeeds {
+    every dot in result { picture.contains(dot.point) }
+  }
+
   var fitted = List<Dot>()
   for index, dot in dots {
     if dot.is_pinned and not picture.contains(dot.point) {
@@ -84,11 +107,19 @@ fn fitted_to_mask(picture: Picture, dots: [Dot]) -> List<Dot> fails PinOutsideMa
 
 // Gives each dot the density of the cells that are nearest to it, and a size to match.
 fn share_out(picture: Picture, settings: Settings, edit dots: List<Dot>) -> List<Run> {
+  proved require not dots.is_empty() or picture.total() == 0
+  claim dots.sum(dot => dot.share) == picture.total()
+  claim same_places(dots, old dots) and pins(dots) == pins(old dots)
+
   if dots.is_empty() { return [] }
 
   runs = nearest.assign(picture.width, picture.height, dots.map(dot => dot.point))
   var shares = List.filled(dots.size, 0)
-  for run in runs { shares[run.dot] += picture.weight(run.span) }
+  for at, run in runs {
+    invariant shares.sum() == picture.weight_before(nearest.reach(runs, picture.width, at))
+
+    shares[run.dot] += picture.weight(run.span)
+  }
 
   for index, edit dot in dots {
     dot.share = shares[index]

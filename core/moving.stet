@@ -14,6 +14,8 @@ const edge_grip = 20.0
 // Returns where the dot should move to, or none if it should stay. Ignoring small gains is what
 // lets a drawing come to rest, and keeps a change in one place from stirring all the others.
 pub fn destination(picture: Picture, settings: Settings, dot: Dot, mass: Mass) -> Point? {
+  claim if result is some(point) { not dot.is_pinned and picture.contains(point) }
+
   if dot.is_pinned { return none }
 
   center = try mass.center()

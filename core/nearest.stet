@@ -4,7 +4,7 @@
 // solved from the few dots that may win part of it. To find those, note that a dot's territory is
 // convex and contains the dot: once it has missed a row, it can't reach any row further off.
 
-import ./picture { Span }
+import ./picture { Side, Span }
 import ./point { Point, middle, units_per_cell }
 
 // A span, and the index of the dot that's nearest to all its cells.
@@ -19,14 +19,17 @@ type Rival { site: Int, x: Offset, gap: Int }
 
 // Returns runs that cover the grid, row by row and from left to right. A tie goes to the leftmost
 // dot, then to the topmost, and then to the first.
-pub fn assign(width: Int, height: Int, points: [Point]) -> List<Run> {
+pub fn assign(width: Side, height: Side, points: [Point]) -> List<Run> {
   require not points.is_empty()
+  claim covers(result, width, width * height)
 
   sites = sites_from_left(points)
   first_rows = first_rows_reached(sites, height)
   arrivals = group_by_row(first_rows, height)
   var runs = List<Run>(), active = List<Int>(), winners = List<Rival>()
   for row in 0..height {
+    invariant covers(runs, width, row * width)
+
     active = merged(active, arrivals[row])
     find_winners(sites, active, row, edit winners)
     add_runs(sites, winners, row, width, edit runs)
@@ -41,6 +44,18 @@ pub fn assign(width: Int, height: Int, points: [Point]) -> List<Run> {
   }
 
   runs
+}
+
+// Says that the runs follow each other without a gap or an overlap, from cell 0 up to cell_count.
+pub spec fn covers(runs: [Run], width: Int, cell_count: Int) -> Bool {
+  reach(runs, width, runs.size) == cell_count and every at, run in runs {
+    run.span.row * width + run.span.start == reach(runs, width, at)
+  }
+}
+
+// The cell that comes after the first count runs.
+pub spec fn reach(runs: [Run], width: Int, count: Int) -> Int {
+  if runs.get(count - 1) is some(run) { run.span.row * width + run.span.end } else { 0 }
 }
 
 fn sites_from_left(points: [Point]) -> List<Site> {
@@ -133,8 +148,15 @@ fn boundary(left: Rival, right: Rival) -> Int {
 }
 
 fn add_runs(sites: [Site], winners: [Rival], row: Int, width: Int, edit runs: List<Run>) {
+  require not winners.is_empty()
+  proved require width >= 0 and covers(runs, width, row * width)
+  claim covers(runs, width, (row + 1) * width)
+
   var start = 0
   for at, winner in winners {
+    invariant start <= width and covers(runs, width, row * width + start)
+    invariant at < winners.size or start == width
+
     end = if at + 1 < winners.size { min(boundary(winner, winners[at + 1]), width) } else { width }
     if end > start {
       runs.push(Run { dot: sites[winner.site].dot, span: Span { row, start, end } })

@@ -116,6 +116,8 @@ fn find_edges(line: [Bool]) -> List<Int> {
 // Returns the total density inside the mask.
 pub fn Picture.total(self) -> Int { @running[@width * @height] }
 
+internal spec fn Picture.weight_before(self, cell: Int) -> Int { @running.get(cell) else 0 }
+
 internal fn Picture.weight(self, span: Span) -> Int {
   @running[span.row * @width + span.end] - @running[span.row * @width + span.start]
 }

@@ -1,7 +1,7 @@
 // Decides what one round does to each dot.
 
 import ./dot { Dot }
-import ./fate { Fate }
+import ./fate { Fate, is_lawful }
 import ./moving
 import ./nearest { Run }
 import ./picture { Picture }
@@ -17,6 +17,10 @@ pub fn plan(
   runs: [Run],
   is_winding_down: Bool,
 ) -> List<Fate> {
+  claim result.size == dots.size
+  claim every index, dot in dots { is_lawful(picture, settings, dot, result[index]) }
+  claim if dots.any(dot => dot.share > 0) { result.any(fate => fate is not :removed) }
+
   is_unbalanced = dots.map(dot => {
     is_overloaded(settings, dot)
       or (is_starved(settings, dot) and (dot.share == 0 or not is_winding_down))
@@ -26,15 +30,23 @@ pub fn plan(
   var fates = List.filled(dots.size, Fate.stayed)
   if not is_winding_down {
     for index, dot in dots {
+      invariant every fate in fates { fate is not :removed }
+
       if moving.destination(picture, settings, dot, territories[index].mass) is some(point) {
         fates[index] = :moved(point)
       }
     }
   }
 
+  heaviest = dots.find_max_by(dot => dot.share)
   for index in worst_first(settings, dots, is_unbalanced) {
+    invariant fates.size == dots.size
+    invariant if heaviest is some(at) and dots[at].share > 0 { fates[at] is not :removed }
+
     if should_wait(settings, dots[index], territories[index], fates) { continue }
     if remedy(picture, settings, dots, index, territories[index]) is some(fate) {
+      // However little there is, some dot has to stay and hold it.
+      if fate is :removed and index == heaviest and dots[index].share > 0 { continue }
       fates[index] = fate
     }
   }
@@ -58,6 +70,8 @@ fn remedy(
   index: Int,
   territory: Territory,
 ) -> Fate? {
+  claim if result is some(fate) { is_lawful(picture, settings, dots[index], fate) }
+
   dot = dots[index]
   if is_overloaded(settings, dot) {
     :split(try splitting.offspring(picture, settings, dot, territory.spans))

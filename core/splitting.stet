@@ -23,6 +23,10 @@ const steepest_slope = 64
 // Returns the new dots, apart from a pin, which stands in for the one nearest to it. Returns none
 // if the share is all in one cell.
 pub fn offspring(picture: Picture, settings: Settings, dot: Dot, spans: [Span]) -> List<Point>? {
+  claim if result is some(found) {
+    found.size > 0 and every point in found { picture.contains(point) }
+  }
+
   // Seeding by position makes a round depend on nothing but the dots that it starts from.
   var rng = random.stream(dot.point.x.units, dot.point.y.units)
   count = max(2, part_of(dot.share, 1, settings.amount))
@@ -119,6 +123,8 @@ fn weight_before(picture: Picture, spans: [Span], axis: Axis, cut: Int) -> Int {
 // If the center is outside the mask, this picks one of the piece's own cells. The mask's nearest
 // cell could be the same for two pieces, and the split would then undo itself.
 fn place(picture: Picture, spans: [Span]) -> Point {
+  claim picture.contains(result)
+
   var mass = Mass {}
   for span in spans { mass.add(picture.mass(span)) }
 
