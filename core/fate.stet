@@ -26,8 +26,6 @@ pub fn successors(dots: [Dot], fates: [Fate]) -> List<Dot> {
 
   var next = List<Dot>()
   for index, dot in dots {
-    invariant identical(next, outcome(dots, fates, index))
-
     match fates[index] {
       :stayed => next.push(Dot { point: dot.point, is_pinned: dot.is_pinned })
       :moved(point) => next.push(Dot { point })

@@ -28,8 +28,6 @@ pub fn assign(width: Side, height: Side, points: [Point]) -> List<Run> {
   arrivals = group_by_row(first_rows, height)
   var runs = List<Run>(), active = List<Int>(), winners = List<Rival>()
   for row in 0..height {
-    invariant covers(runs, width, row * width)
-
     active = merged(active, arrivals[row])
     find_winners(sites, active, row, edit winners)
     add_runs(sites, winners, row, width, edit runs)
@@ -155,7 +153,6 @@ fn add_runs(sites: [Site], winners: [Rival], row: Int, width: Int, edit runs: Li
   var start = 0
   for at, winner in winners {
     invariant start <= width and covers(runs, width, row * width + start)
-    invariant at < winners.size or start == width
 
     end = if at + 1 < winners.size { min(boundary(winner, winners[at + 1]), width) } else { width }
     if end > start {

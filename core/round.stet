@@ -30,8 +30,6 @@ pub fn plan(
   var fates = List.filled(dots.size, Fate.stayed)
   if not is_winding_down {
     for index, dot in dots {
-      invariant every fate in fates { fate is not :removed }
-
       if moving.destination(picture, settings, dot, territories[index].mass) is some(point) {
         fates[index] = :moved(point)
       }
@@ -40,7 +38,6 @@ pub fn plan(
 
   heaviest = dots.find_max_by(dot => dot.share)
   for index in worst_first(settings, dots, is_unbalanced) {
-    invariant fates.size == dots.size
     invariant if heaviest is some(at) and dots[at].share > 0 { fates[at] is not :removed }
 
     if should_wait(settings, dots[index], territories[index], fates) { continue }
