@@ -54,7 +54,9 @@ pub fn Drawing.new(take picture: Picture, settings: Settings, from: [Dot] = []) 
 // Swaps in another picture, and keeps the dots as Drawing.new does. They have their new shares at
 // once, and settle adapts them. If a pin is outside the new mask, nothing changes.
 pub fn Drawing.set_picture(edit self, take picture: Picture) fails PinOutsideMask {
+  claim fails == (old @dots).any(dot => dot.is_pinned and not (old picture).contains(dot.point))
   claim if succeeds { identical(@picture, old picture) } else { identical(self, old self) }
+  claim identical(@settings, old @settings)
 
   self = Drawing.new(picture, @settings, from: @dots)
 }
@@ -78,6 +80,8 @@ pub fn Drawing.step(edit self) -> List<Fate> {
 // Runs rounds until one changes nothing, and says whether that happened within max_rounds. The
 // drawing keeps all its rules either way, and another call carries on from there.
 pub fn Drawing.settle(edit self, max_rounds: Size = 500) -> Bool {
+  claim identical(@picture, old @picture) and identical(@settings, old @settings)
+
   for _ in 0..max_rounds {
     if @step().all(fate => fate is :stayed) { return true }
   }

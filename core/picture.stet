@@ -93,6 +93,13 @@ spec fn masked_total(densities: [Int], mask: [Bool], count: Int) -> Int {
 
 // Makes a picture whose mask is the whole grid.
 pub fn Picture.unmasked(width: Int, height: Int, densities: [Int]) -> Picture fails PictureError {
+  claim if succeeds { result.total() == densities.sum() }
+  claim if succeeds {
+    every point: Point {
+      result.contains(point) == (point.x.units < 100 * width and point.y.units < 100 * height)
+    }
+  }
+
   Picture.new(width, height, densities, List.filled(densities.size, true))
 }
 
