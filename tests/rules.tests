@@ -1,7 +1,7 @@
 // Checks every rule in NOTES.md after each round, on random pictures.
 
 import random
-import stipple { Dot, Drawing, Fate, PinOutsideMask, Point }
+import stipple { Dot, Drawing, Fate, PinOutsideMask, Point, Settings }
 import ./plain
 import ./scene { Scene, pins, random_settings }
 
@@ -71,5 +71,30 @@ test "every drawing settles, and only a single cell can then be over the limit" 
     if not scene.mask[cell] or density == 0 { continue }
     share = drawing.dots[plain.nearest_dot(points, cell % scene.width, cell / scene.width)].share
     expect share <= drawing.settings.upper or share == density
+  }
+}
+
+test "with no tolerance, free dots come to rest at the centers of their shares" (seed: u32) {
+  var rng = random.new(seed)
+  scene = Scene.random(edit rng)
+  settings = Settings.new(1, upper: Int.max_value(), tolerance: 0.0, patience: 500)
+  var drawing = Drawing.new(scene.picture(), settings, scene.random_dots(edit rng))
+  expect drawing.settle()
+
+  points = drawing.dots.map(dot => dot.point)
+  var moments = List.filled(points.size, (0.0, 0.0))
+  for cell, density in scene.densities {
+    if not scene.mask[cell] or density == 0 { continue }
+    (column, row) = (cell % scene.width, cell / scene.width)
+    edit moment = moments[plain.nearest_dot(points, column, row)]
+    moment.0 += F64(density) * F64(100 * column + 50)
+    moment.1 += F64(density) * F64(100 * row + 50)
+  }
+
+  // Positions are rounded to hundredths of a cell, and a center outside the mask can't be reached.
+  for index, dot in drawing.dots {
+    if dot.is_pinned or scene.mask.has(false) { continue }
+    expect (moments[index].0 / F64(dot.share) - F64(dot.point.x.units)).abs() < 0.501
+    expect (moments[index].1 / F64(dot.share) - F64(dot.point.y.units)).abs() < 0.501
   }
 }

@@ -11,7 +11,7 @@ pub fn Scene.random(edit rng: Rng) -> Scene {
   (width, height) = (rng.between(1, 14), rng.between(1, 14))
   inked = [0.0, 0.1, 0.6, 1.0, 1.0][rng.below(5)]
   open = [0.0, 0.2, 0.7, 1.0, 1.0][rng.below(5)]
-  darkest = [1, 9, 200][rng.below(3)]
+  darkest = [1, 9, 200, Int.max_value() / (width * height)][rng.below(4)]
   Scene {
     width,
     height,
@@ -43,7 +43,7 @@ pub fn Scene.random_dots(self, edit rng: Rng) -> List<Dot> {
 }
 
 pub fn random_settings(edit rng: Rng) -> Settings {
-  amount = rng.between(1, [3, 40, 2000][rng.below(3)])
+  amount = rng.between(1, [3, 40, 2000, Int.max_value() / 8][rng.below(4)])
   if rng.chance(0.5) { return Settings.new(amount) }
   Settings.new(
     amount,
