@@ -13,3 +13,15 @@
 4. A dot is removed only when it holds less than the lower limit.
 5. A dot that I pinned never moves and never disappears.
 6. No dot lies outside the mask.
+
+## Other rules
+- A cell belongs to the dot nearest to its middle, even across a gap in the mask. A tie goes to the leftmost dot, then the topmost, then the first.
+- A dot's position is what has to be inside the mask. Its disc may reach past the edge, or overlap another.
+- A dot whose center is outside the mask heads for the middle of the mask's nearest cell.
+- A free dot that's given outside the mask, or left there by a new picture, is moved to that cell. If the mask is empty, all free dots go, as each holds 0.
+- An overloaded dot splits into as many dots as its share is worth, and at least two. One that's worth less than two waits a round if a neighbor splits or is removed.
+- A starved dot waits in the same way. It's spared if its share would overload a neighbor, or if it's the heaviest dot. A free dot that holds nothing always goes.
+- In a settled drawing, a dot is above the upper limit only if all its share is in one cell.
+- A pin is never drawn smaller than a dot that holds the lower limit, so it shows on blank paper.
+- The limits must satisfy 1 <= lower <= amount <= upper. A negative density inside the mask is refused.
+- The same picture, settings and starting dots always give the same drawing.
