@@ -24,4 +24,5 @@
 - In a settled drawing, a dot is above the upper limit only if all its share is in one cell.
 - A pin is never drawn smaller than a dot that holds the lower limit, so it shows on blank paper.
 - The limits must satisfy 1 <= lower <= amount <= upper. A negative density inside the mask is refused.
+- A radius is refused if it would give any share from 1 to the largest Int a size that's infinite or 0.
 - The same picture, settings and starting dots always give the same drawing.

@@ -19,7 +19,7 @@ pub SettingsError is Shown {
     match self {
       :limits_out_of_order(lower, amount, upper) =>
         "1 <= lower <= amount <= upper must hold, but they are {lower}, {amount} and {upper}"
-      :bad_radius => "the radius must be finite and above 0"
+      :bad_radius => "the radius must give every share a size that's finite and above 0"
       :bad_tolerance => "the tolerance must be finite and at least 0"
     }
   }
@@ -46,7 +46,12 @@ pub fn Settings.new(
 
   // With a lower limit of 0, a dot would have to outlive a mask that has become empty.
   if not (1 <= lowest <= amount <= highest) { fail :limits_out_of_order(lowest, amount, highest) }
-  if not (radius.is_finite() and radius > 0.0) { fail :bad_radius }
+
+  // A later picture can put any share in one cell, so the radius has to suit them all.
+  if not (scaled(radius, 1, amount) > 0.0 and scaled(radius, Int.max_value(), amount).is_finite()) {
+    fail :bad_radius
+  }
+
   if not (tolerance.is_finite() and tolerance >= 0.0) { fail :bad_tolerance }
   Settings { amount, lower: lowest, upper: highest, radius, tolerance, patience }
 }
@@ -55,5 +60,9 @@ pub fn Settings.new(
 // has to stay visible on blank paper.
 internal fn Settings.radius_for(self, share: Int, is_pinned: Bool) -> F64 {
   drawn = if is_pinned { max(share, @lower) } else { share }
-  @radius * (F64(drawn) / F64(@amount)).sqrt()
+  scaled(@radius, drawn, @amount)
+}
+
+fn scaled(radius: F64, share: Int, amount: Int) -> F64 {
+  radius * (F64(share) / F64(amount)).sqrt()
 }

@@ -17,6 +17,12 @@ test "a radius that can't be drawn is refused" {
   expect Settings.new(10, radius: each(0.0, -1.0, 0.0 / 0.0, F64.infinity())) fails :bad_radius
 }
 
+test "a radius is refused if some share's size would be infinite or 0" {
+  expect Settings.new(10, radius: each(1e308, 1e300, 5e-324)) fails :bad_radius
+  expect Settings.new(10, radius: each(1e299, 1e-300)) succeeds
+  expect Settings.new(Int.max_value(), radius: 1e308) succeeds
+}
+
 test "a tolerance that isn't a distance is refused" {
   expect Settings.new(10, tolerance: each(-0.1, 0.0 / 0.0, F64.infinity())) fails :bad_tolerance
 }

@@ -47,6 +47,7 @@ pub fn random_settings(edit rng: Rng) -> Settings {
   if rng.chance(0.5) { return Settings.new(amount) }
   Settings.new(
     amount,
+    radius: [1e-290, 0.3, 2.0, 1e290][rng.below(4)] * (1.0 + rng.float()),
     lower: rng.between(1, amount),
     upper: rng.between(amount, 3 * amount),
     tolerance: [0.0, 0.02][rng.below(2)],
@@ -56,7 +57,8 @@ pub fn random_settings(edit rng: Rng) -> Settings {
 
 pub fn pins(dots: [Dot]) -> List<Point> { dots.filter(dot => dot.is_pinned).map(dot => dot.point) }
 
-// Expects that the dots are inside the mask, and that each holds the cells that are nearest to it.
+// Expects that the dots are inside the mask, and that each holds the cells that are nearest to it
+// and has a size to match.
 pub fn Scene.expect_shared_out(self, drawing: Drawing) {
   points = drawing.dots.map(dot => dot.point)
   expect points.all(point => @covers(point))
@@ -69,4 +71,12 @@ pub fn Scene.expect_shared_out(self, drawing: Drawing) {
   }
 
   expect drawing.dots.map(dot => dot.share) == shares
+  for dot in drawing.dots { expect_sized(drawing.settings, dot) }
+}
+
+// Works back from a dot's area to the density that it shows.
+fn expect_sized(settings: Settings, dot: Dot) {
+  shown = (dot.radius / settings.radius).powi(2) * F64(settings.amount)
+  due = F64(if dot.is_pinned and dot.share < settings.lower { settings.lower } else { dot.share })
+  expect dot.radius >= 0.0 and (shown - due).abs() <= 1e-14 * due
 }
