@@ -5,6 +5,7 @@
 - **May a pinned dot split?** Taken as yes: it stays where it is, and new dots appear around it. Otherwise a drawing that starts from one pin could never grow.
 - **What if a pin is outside the mask?** It can neither stay, move nor go, so the call is refused and nothing changes.
 - **What is a dot's size?** Taken as a radius, with the dot's area in proportion to its share.
+- **Should saved dots remember that they ran out of patience?** Taken as no: `Drawing.new` knows neither the picture nor the settings that they had, so it gives every dot its full patience, and restless ones set off again. Only `set_picture` keeps them still.
 
 ## Rules that must always hold
 1. My dots' shares add up to exactly the total density inside the mask.
@@ -25,4 +26,6 @@
 - A pin is never drawn smaller than a dot that holds the lower limit, so it shows on blank paper.
 - The limits must satisfy 1 <= lower <= amount <= upper. A negative density inside the mask is refused.
 - A radius is refused if it would give any share from 1 to the largest Int a size that's infinite or 0.
-- The same picture, settings and starting dots always give the same drawing.
+- Setting the same picture again changes nothing in a settled drawing.
+- A dot that has run out of patience gets more from a new picture only if its own place or cells have changed, or a neighbor's. The dots that it splits into have none either.
+- The same picture, settings and starting dots, followed by the same calls, always give the same drawing.

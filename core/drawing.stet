@@ -1,12 +1,13 @@
 // A picture, and the dots that share it out.
 
 import ./dot { Dot, pins, same_places }
-import ./fate { Fate, is_lawful, lawful_outcome, outcome, successors }
+import ./fate { Fate, inherited, is_lawful, lawful_outcome, outcome, successors }
 import ./nearest { Run }
 import ./picture { Picture }
 import ./point { Point }
 import ./round
 import ./settings { Settings }
+import ./territory { survey }
 
 pub type Drawing {
   pub readonly picture: Picture,
@@ -16,6 +17,8 @@ pub type Drawing {
   runs: List<Run>,
   // The number of rounds that have been run on this picture.
   pub readonly rounds: Int = 0,
+  // Whether each dot has run out of patience, so that it only splits, or goes if it's empty.
+  is_winding_down: List<Bool>,
 }
   claim @dots.sum(dot => dot.share) == @picture.total()
   claim every dot in @dots { @picture.contains(dot.point) }
@@ -48,17 +51,47 @@ pub fn Drawing.new(take picture: Picture, settings: Settings, from: [Dot] = []) 
   }
 
   runs = share_out(picture, settings, edit dots)
-  Drawing { picture, settings, dots, runs }
+  Drawing { picture, settings, dots, runs, is_winding_down: List.filled(dots.size, false) }
 }
 
 // Swaps in another picture, and keeps the dots as Drawing.new does. They have their new shares at
-// once, and settle adapts them. If a pin is outside the new mask, nothing changes.
+// once, and settle adapts them. A dot that has run out of patience gets more only if the picture
+// has changed in its own cells or a neighbor's. If a pin is outside the new mask, nothing changes.
 pub fn Drawing.set_picture(edit self, take picture: Picture) fails PinOutsideMask {
   claim fails == (old @dots).any(dot => dot.is_pinned and not (old picture).contains(dot.point))
   claim if succeeds { identical(@picture, old picture) } else { identical(self, old self) }
   claim identical(@settings, old @settings)
 
-  self = Drawing.new(picture, @settings, from: @dots)
+  var next = Drawing.new(picture, @settings, from: @dots)
+
+  // Dots that ran out of patience would set off again if they got more, though nothing near them
+  // has changed. So only those around the change get it.
+  if @is_winding_down.has(true) and next.dots.size == @dots.size {
+    is_near = near_change(self, next)
+    next.is_winding_down =
+      List.filled_by(@dots.size, index => @is_winding_down[index] and not is_near[index])
+  }
+
+  self = next
+}
+
+// Marks each dot whose place or cells differ between two drawings, and its neighbors.
+fn near_change(before: Drawing, after: Drawing) -> List<Bool> {
+  require before.dots.size == after.dots.size
+
+  var is_changed = List.filled_by(after.dots.size, index => after.dots[index] != before.dots[index])
+  for run in after.runs {
+    if not is_changed[run.dot] and not after.picture.matches_along(before.picture, run.span) {
+      is_changed[run.dot] = true
+    }
+  }
+
+  var is_near = copy is_changed
+  for territory in survey(after.picture, after.runs, in_detail: is_changed) {
+    for neighbor in territory.neighbors { is_near[neighbor] = true }
+  }
+
+  is_near
 }
 
 // Runs one round, and returns what became of each dot that the drawing had before it.
@@ -68,10 +101,11 @@ pub fn Drawing.step(edit self) -> List<Fate> {
   claim same_places(@dots, outcome(old @dots, result, result.size))
   claim identical(@picture, old @picture) and identical(@settings, old @settings)
 
-  fates =
-    round.plan(@picture, @settings, @dots, @runs, is_winding_down: @rounds >= @settings.patience)
+  if @rounds >= @settings.patience { @is_winding_down = List.filled(@dots.size, true) }
+  fates = round.plan(@picture, @settings, @dots, @runs, @is_winding_down)
   proof lawful_outcome(@picture, @settings, @dots, fates, fates.size)
   @rounds += 1
+  @is_winding_down = inherited(@is_winding_down, @dots, fates)
   @dots = successors(@dots, fates)
   @runs = share_out(@picture, @settings, edit @dots)
   fates

@@ -144,6 +144,15 @@ fn Picture.running_along(self, span: Span) -> [Int] {
   @running[span.row * @width + span.start..span.row * @width + span.end + 1]
 }
 
+// Says whether the other picture has these cells too, with the same densities and the same mask.
+internal fn Picture.matches_along(self, other: Picture, span: Span) -> Bool {
+  span.row < other.height and span.end <= other.width and every column in span.start..span.end {
+    cell = Span { row: span.row, start: column, end: column + 1 }
+    @weight(cell) == other.weight(cell)
+      and @mask[span.row * @width + column] == other.mask[span.row * other.width + column]
+  }
+}
+
 internal fn Picture.mass(self, span: Span) -> Mass {
   weight = @weight(span)
   if weight == 0 { return Mass {} }

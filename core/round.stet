@@ -15,24 +15,24 @@ pub fn plan(
   settings: Settings,
   dots: [Dot],
   runs: [Run],
-  is_winding_down: Bool,
+  is_winding_down: [Bool],
 ) -> List<Fate> {
   claim result.size == dots.size
   claim every index, dot in dots { is_lawful(picture, settings, dot, result[index]) }
   claim if dots.any(dot => dot.share > 0) { result.any(fate => fate is not :removed) }
 
-  is_unbalanced = dots.map(dot => {
+  is_unbalanced = List.filled_by(dots.size, index => {
+    dot = dots[index]
     is_overloaded(settings, dot)
-      or (is_starved(settings, dot) and (dot.share == 0 or not is_winding_down))
+      or (is_starved(settings, dot) and (dot.share == 0 or not is_winding_down[index]))
   })
 
   territories = survey(picture, runs, is_unbalanced)
   var fates = List.filled(dots.size, Fate.stayed)
-  if not is_winding_down {
-    for index, dot in dots {
-      if moving.destination(picture, settings, dot, territories[index].mass) is some(point) {
-        fates[index] = :moved(point)
-      }
+  for index, dot in dots {
+    if is_winding_down[index] { continue }
+    if moving.destination(picture, settings, dot, territories[index].mass) is some(point) {
+      fates[index] = :moved(point)
     }
   }
 

@@ -22,6 +22,24 @@ pub fn Scene.random(edit rng: Rng) -> Scene {
   }
 }
 
+pub fn Scene.of(width: Int, height: Int, density: fn(Int, Int) -> Int) -> Scene {
+  densities = List.filled_by(width * height, cell => density(cell % width, cell / width))
+  Scene { width, height, densities, mask: List.filled(width * height, true) }
+}
+
+// Returns towns of many sizes in nearly empty country.
+pub fn Scene.dot_map(width: Int, height: Int, edit rng: Rng) -> Scene {
+  towns = List.filled_by(12, _ => (rng.below(width), rng.below(height), rng.between(10, 200)))
+  Scene.of(
+    width,
+    height,
+    (x, y) => 1 + towns.sum(((column, row, area)) => {
+      spread = area + (x - column) * (x - column) + (y - row) * (y - row)
+      2000 * area * area / (spread * spread)
+    }),
+  )
+}
+
 pub fn Scene.picture(self) -> Picture { Picture.new(@width, @height, @densities, @mask) }
 
 pub fn Scene.covers(self, point: Point) -> Bool {

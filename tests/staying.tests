@@ -1,0 +1,138 @@
+// Checks that a new picture stirs the dots where it has changed, and leaves the others alone.
+
+import random
+import stipple { Dot, Drawing, Fate, Picture, Point, Settings }
+import ./scene { Scene, random_settings }
+
+fn ramp() -> Scene { Scene.of(120, 120, (x, y) => x + y) }
+
+fn hasty() -> Settings { Settings.new(9000, lower: 8900, upper: 9100, patience: 10) }
+
+fn settled(scene: Scene, settings: Settings, dots: [Dot] = []) -> Drawing {
+  var drawing = Drawing.new(scene.picture(), settings, dots)
+  expect drawing.settle()
+  drawing
+}
+
+fn continued(take drawing: Drawing, scene: Scene) -> Drawing {
+  drawing.set_picture(scene.picture())
+  expect drawing.settle()
+  drawing
+}
+
+fn expect_unstirred(drawing: Drawing, scene: Scene) {
+  again = continued(continued(drawing, scene), scene)
+  expect again.rounds == 1 and again.dots == drawing.dots
+}
+
+type Change = darker | paler | masked
+
+// Changes the left eighth of a scene.
+fn changed(take scene: Scene, change: Change) -> Scene {
+  for cell in 0..scene.mask.size {
+    if cell % scene.width >= scene.width / 8 { continue }
+    match change {
+      :darker => scene.densities[cell] *= 3
+      :paler => scene.densities[cell] /= 4
+      :masked => scene.mask[cell] = false
+    }
+  }
+
+  scene
+}
+
+// Expects that the right half stays, and that the left gets about as many dots as a new drawing
+// has.
+fn expect_local(before: Drawing, next: Scene) {
+  half = next.width / 2
+  after = continued(before, next)
+  expect after.dots.filter(dot => dot.point.column() >= half)
+    == before.dots.filter(dot => dot.point.column() >= half)
+
+  found = after.dots.count(dot => dot.point.column() < half / 2)
+  due = settled(next, before.settings).dots.count(dot => dot.point.column() < half / 2)
+  expect (found - due).abs() * 4 <= due
+}
+
+test "a drawing that ran out of patience isn't stirred by the same picture" {
+  drawing = settled(ramp(), hasty())
+  expect drawing.rounds > 10
+  expect_unstirred(drawing, ramp())
+}
+
+test "no settled drawing is stirred by the same picture, even after a change" (seed: u32) {
+  var rng = random.new(seed)
+  var scene = Scene.random(edit rng)
+  var drawing = settled(scene, random_settings(edit rng), scene.random_dots(edit rng))
+  for _ in 0..3 {
+    expect_unstirred(drawing, scene)
+    scene.densities[rng.below(scene.densities.size)] /= 2
+    drawing = continued(drawing, scene)
+    scene.expect_shared_out(drawing)
+  }
+}
+
+test "a change at one end of a ramp leaves the other, with or without patience left" {
+  drawing = settled(ramp(), each(hasty(), Settings.new(4000), Settings.new(4000, patience: 3)))
+  expect_local(drawing, changed(ramp(), each(Change.all)))
+}
+
+test "a dot map that never came to rest by itself changes only where its picture does" {
+  set_time_limit(120s)
+  var rng = random.new(1)
+  map = Scene.dot_map(200, 200, edit rng)
+  drawing = settled(map, Settings.new(map.densities.sum() / 1500))
+  expect drawing.rounds > drawing.settings.patience
+  expect_unstirred(drawing, map)
+  for change in Change.all { expect_local(drawing, changed(map, change)) }
+}
+
+// Returns six dots in a row that have run out of patience. They're off center, so any that's given
+// more patience moves.
+fn stopped_row() -> Drawing {
+  var drawing = Drawing.new(
+    row().picture(),
+    Settings.new(1, upper: 1000, tolerance: 0.0, patience: 1),
+    [0, 1, 7, 17, 33, 62].map(column => Dot { point: Point.of_cell(column, 0) }),
+  )
+
+  expect drawing.settle()
+  drawing
+}
+
+fn row() -> Scene {
+  Scene.of(128, 1, (x, _) => if x == 127 { 0 } else { 2 })
+}
+
+fn movers(take drawing: Drawing, scene: Scene) -> List<Int> {
+  drawing.set_picture(scene.picture())
+  fates = drawing.step()
+  List.filled_by(fates.size, index => index).filter(index => fates[index] is :moved(_))
+}
+
+test "a dot whose cells change gets more patience, and so do its neighbors" {
+  expect movers(stopped_row(), row()) == []
+
+  var same_share = row()
+  (same_share.densities[40], same_share.densities[41]) = (1, 3)
+  expect movers(stopped_row(), same_share) == [3, 4, 5]
+
+  var blank_masked = row()
+  blank_masked.mask[127] = false
+  expect movers(stopped_row(), blank_masked) == [4, 5]
+}
+
+test "a grid that's cut or extended gives more patience along that edge" {
+  expect movers(stopped_row(), Scene.of(each(100, 200), 1, (_, _) => 2)) == [4, 5]
+  expect movers(stopped_row(), Scene.of(128, 2, (_, y) => 2 - 2 * y)) == [0, 1, 2, 3, 4, 5]
+}
+
+test "a dot that's brought into the mask stirs the one that it takes cells from" {
+  expect movers(stopped_row(), Scene.of(70, 1, (_, _) => 2)) == [3, 4, 5]
+}
+
+test "a new drawing gives all its dots their patience back" {
+  stopped = stopped_row()
+  expect movers(Drawing.new(stopped.picture, stopped.settings, stopped.dots), row())
+    == [0, 1, 2, 3, 4, 5]
+}
