@@ -42,6 +42,23 @@ test "every cell goes to its nearest dot" (seed: u32) {
   }
 }
 
+// A dot at the rim of a tight cluster wins a thin wedge, which can miss every cell for many rows.
+test "every cell goes to its nearest dot among tight clusters" (seed: u32) {
+  var rng = random.new(seed)
+  (width, height) = [(50, 50), (200, 12), (12, 200)][rng.below(3)]
+  var points = List<Point>()
+  for _ in 0..rng.between(1, 5) {
+    spread = [3, 40, 300, 1100][rng.below(4)]
+    (x, y) = (rng.below(width * 100 - spread), rng.below(height * 100 - spread))
+    points.append(List.filled_by(rng.between(1, 60), _ => Point {
+      x: Cells.units(x + rng.below(spread)),
+      y: Cells.units(y + rng.below(spread)),
+    }))
+  }
+
+  expect owners(width, height, points) == plain_owners(width, height, points)
+}
+
 test "distances are exact across the widest grid" {
   points = [Point { x: 0, y: 0 }, Point { x: 5_000_000, y: 1.99 }, Point { x: 9_999_999.99, y: 0 }]
   runs = assign(max_side, 2, points)
