@@ -33,12 +33,28 @@ pub PinOutsideMask is Shown {
   }
 }
 
+// Says that no given dot is lost or added to, unless the mask has no room for any. If none was
+// given, one dot holds whatever there is.
+spec fn carries_over(picture: Picture, given: [Dot], dots: [Dot]) -> Bool {
+  if given.is_empty() { return dots.size == Int(picture.total() > 0) }
+  picture.has_empty_mask() or keeps_each(picture, given, dots)
+}
+
+// Says that these are the given dots in order, and that only those outside the mask have moved.
+spec fn keeps_each(picture: Picture, given: [Dot], dots: [Dot]) -> Bool {
+  dots.size == given.size and every at, dot in given {
+    dots[at].is_pinned == dot.is_pinned
+      and (dots[at].point == dot.point or not picture.contains(dot.point))
+  }
+}
+
 // Starts from the given dots, or from a single dot if there are none. A free dot that's outside the
 // mask is moved to the nearest cell inside it.
 pub fn Drawing.new(take picture: Picture, settings: Settings, from: [Dot] = []) -> Drawing
     fails PinOutsideMask {
   claim fails == from.any(dot => dot.is_pinned and not picture.contains(dot.point))
   claim if succeeds { pins(result.dots) == pins(from) }
+  claim if succeeds { carries_over(result.picture, from, result.dots) }
   claim if succeeds {
     identical(result.picture, old picture) and identical(result.settings, settings)
   }
@@ -60,6 +76,7 @@ pub fn Drawing.new(take picture: Picture, settings: Settings, from: [Dot] = []) 
 pub fn Drawing.set_picture(edit self, take picture: Picture) fails PinOutsideMask {
   claim fails == (old @dots).any(dot => dot.is_pinned and not (old picture).contains(dot.point))
   claim if succeeds { identical(@picture, old picture) } else { identical(self, old self) }
+  claim if succeeds { carries_over(@picture, old @dots, @dots) }
   claim identical(@settings, old @settings)
 
   var next = Drawing.new(picture, @settings, from: @dots)
@@ -126,6 +143,10 @@ pub fn Drawing.settle(edit self, max_rounds: Size = 500) -> Bool {
 fn fitted_to_mask(picture: Picture, dots: [Dot]) -> List<Dot> fails PinOutsideMask {
   claim fails == dots.any(dot => dot.is_pinned and not picture.contains(dot.point))
   claim if succeeds { pins(result) == pins(dots) }
+  claim if succeeds {
+    picture.has_empty_mask() or keeps_each(picture, dots, result)
+  }
+
   claim if succeeds {
     every dot in result { picture.contains(dot.point) }
   }

@@ -22,6 +22,9 @@ pub type Picture {
   claim every row, columns in @edges {
     every column in columns { 0 <= column < @width and @mask[row * @width + column] }
   }
+  claim every row, columns in @edges {
+    columns.size > 0 or every column in 0..@width { not @mask[row * @width + column] }
+  }
 
 // The cells of one row, from column start up to but not including end.
 pub data Span { row: Int, start: Int, end: Int }
@@ -110,6 +113,7 @@ fn count_cells(width: Int, height: Int) -> Int fails PictureError {
 
 fn find_edges(line: [Bool]) -> List<Int> {
   claim every column in result { 0 <= column < line.size and line[column] }
+  claim result.size > 0 or every is_inside in line { not is_inside }
 
   var edges = List<Int>()
   for column, is_inside in line {
@@ -174,24 +178,37 @@ pub fn Picture.contains(self, point: Point) -> Bool {
   point.column() < @width and point.row() < @height and @mask[point.row() * @width + point.column()]
 }
 
+internal spec fn Picture.has_empty_mask(self) -> Bool {
+  every point: Point { not @contains(point) }
+}
+
 // Returns the point itself if it's inside the mask, and otherwise the middle of the mask's nearest
 // cell. Returns none if the mask is empty.
 pub fn Picture.nearest_inside(self, point: Point) -> Point? {
   claim if result is some(found) { @contains(found) }
   claim if @contains(point) { result == point }
+  claim if result is none { @has_empty_mask() }
 
   if @contains(point) { return point }
 
   var best: Point? = none
   home = min(point.row(), @height - 1)
   for row in reverse 0..home + 1 {
+    invariant best is not none or every done in row..home + 1 { @edges[done].is_empty() }
+
     if is_out_of_reach(row, point, best) { break }
     best = nearer(point, best, @nearest_in_row(point, row))
   }
 
   for row in home + 1..@height {
+    invariant best is not none or every done in 0..row { @edges[done].is_empty() }
+
     if is_out_of_reach(row, point, best) { break }
     best = nearer(point, best, @nearest_in_row(point, row))
+  }
+
+  prove every other: Point {
+    if @contains(other) { not @edges[other.row()].is_empty() }
   }
 
   best
@@ -199,7 +216,7 @@ pub fn Picture.nearest_inside(self, point: Point) -> Point? {
 
 fn Picture.nearest_in_row(self, point: Point, row: Int) -> Point? {
   require 0 <= row < @height
-  claim if result is some(found) { @contains(found) }
+  claim if result is some(found) { @contains(found) } else { @edges[row].is_empty() }
 
   column = point.column()
   if column < @width and @mask[row * @width + column] { return Point.of_cell(column, row) }
