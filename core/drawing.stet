@@ -116,6 +116,7 @@ pub fn Drawing.step(edit self) -> List<Fate> {
   claim result.size == old @dots.size
   claim every index, dot in old @dots { is_lawful(@picture, @settings, dot, result[index]) }
   claim same_places(@dots, outcome(old @dots, result, result.size))
+  claim @rounds == old @rounds + 1
   claim identical(@picture, old @picture) and identical(@settings, old @settings)
 
   if @rounds >= @settings.patience { @is_winding_down = List.filled(@dots.size, true) }
@@ -131,13 +132,45 @@ pub fn Drawing.step(edit self) -> List<Fate> {
 // Runs rounds until one changes nothing, and says whether that happened within max_rounds. The
 // drawing keeps all its rules either way, and another call carries on from there.
 pub fn Drawing.settle(edit self, max_rounds: Size = 500) -> Bool {
+  // It does just what some calls of step would do.
+  claim 0 <= @rounds - old @rounds <= max_rounds
+  claim identical(after_rounds(old self, @rounds - old @rounds), some(self))
+
+  // It stops at the first round in which every dot stays, and gives up only at max_rounds.
+  claim if result { @rounds > old @rounds } else { @rounds == old @rounds + max_rounds }
+  claim every done in 0..@rounds - old @rounds {
+    is_still(old self, done) == (result and old @rounds + done + 1 == @rounds)
+  }
+
   claim identical(@picture, old @picture) and identical(@settings, old @settings)
 
-  for _ in 0..max_rounds {
+  for done in 0..max_rounds {
+    invariant @rounds == old @rounds + done and identical(after_rounds(old self, done), some(self))
+    invariant every earlier in 0..done { not is_still(old self, earlier) }
+
     if @step().all(fate => fate is :stayed) { return true }
   }
 
   false
+}
+
+// Runs step on a copy, so that a claim can call it. To a proof, it's none if step doesn't return.
+fn stepped(drawing: Drawing) -> (Drawing, List<Fate>)? {
+  var next = copy drawing
+  fates = next.step()
+  (next, fates)
+}
+
+spec fn after_rounds(start: Drawing, count: Int) -> Drawing? {
+  if count <= 0 { return start }
+  (try stepped(try after_rounds(start, count - 1))).0
+}
+
+// Says that every dot stays in the round that follows the first count.
+spec fn is_still(start: Drawing, count: Int) -> Bool {
+  after_rounds(start, count) is some(drawing)
+    and stepped(drawing) is some((_, fates))
+    and every fate in fates { fate is :stayed }
 }
 
 fn fitted_to_mask(picture: Picture, dots: [Dot]) -> List<Dot> fails PinOutsideMask {
