@@ -27,18 +27,15 @@ pub fn assign(width: Side, height: Side, points: [Point]) -> List<Run> {
   first_rows = first_rows_reached(sites, height)
   arrivals = group_by_row(first_rows, height)
   var runs = List<Run>(), active = List<Int>(), winners = List<Rival>()
+  var last_won = List.filled(sites.size, -1)
   for row in 0..height {
     active = merged(active, arrivals[row])
     find_winners(sites, active, row, edit winners)
     add_runs(sites, winners, row, width, edit runs)
 
     // A site that lost may still win a later row, but only if the sweep hasn't passed it yet.
-    var next = 0
-    active.retain(site => {
-      has_won = next < winners.size and winners[next].site == site
-      if has_won { next += 1 }
-      has_won or sites[site].y >= middle(row)
-    })
+    for winner in winners { last_won[winner.site] = row }
+    active.retain(site => last_won[site] == row or sites[site].y >= middle(row))
   }
 
   runs
