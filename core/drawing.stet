@@ -200,6 +200,7 @@ fn fitted_to_mask(picture: Picture, dots: [Dot]) -> List<Dot> fails PinOutsideMa
 // Gives each dot the density of the cells that are nearest to it, and a size to match.
 fn share_out(picture: Picture, settings: Settings, edit dots: List<Dot>) -> List<Run> {
   proved require not dots.is_empty() or picture.total() == 0
+  proved require every dot in dots { picture.contains(dot.point) }
   claim dots.sum(dot => dot.share) == picture.total()
   claim same_places(dots, old dots) and pins(dots) == pins(old dots)
 

@@ -4,6 +4,8 @@
 // solved from the few dots that may win part of it. To find those, note that a dot's territory is
 // convex and contains the dot: once it has missed a row, it can't reach any row further off.
 
+part nearest_proof
+
 import ./picture { Side, Span }
 import ./point { Point, middle, units_per_cell }
 
@@ -21,6 +23,7 @@ type Rival { site: Int, x: Offset, gap: Int }
 // dot, then to the topmost, and then to the first.
 pub fn assign(width: Side, height: Side, points: [Point]) -> List<Run> {
   require not points.is_empty()
+  proved require every point in points { point.row() < height }
   claim covers(result, width, width * height)
 
   sites = sites_from_left(points)
@@ -29,6 +32,8 @@ pub fn assign(width: Side, height: Side, points: [Point]) -> List<Run> {
   var runs = List<Run>(), active = List<Int>(), winners = List<Rival>()
   var last_won = List.filled(sites.size, -1)
   for row in 0..height {
+    invariant is_rising(active)
+
     active = merged(active, arrivals[row])
     find_winners(sites, active, row, edit winners)
     add_runs(sites, winners, row, width, edit runs)
@@ -54,6 +59,13 @@ pub spec fn reach(runs: [Run], width: Int, count: Int) -> Int {
 }
 
 fn sites_from_left(points: [Point]) -> List<Site> {
+  claim is_from_left(result)
+  claim every site in result {
+    0 <= site.dot < points.size
+      and site.x == points[site.dot].x.units
+      and site.y == points[site.dot].y.units
+  }
+
   var sites = List.filled_by(points.size, dot => {
     Site { x: points[dot].x.units, y: points[dot].y.units, dot }
   })
@@ -65,14 +77,44 @@ fn sites_from_left(points: [Point]) -> List<Site> {
 
 // Sweeps up the grid, and returns for each site a row above which it can't win anything.
 fn first_rows_reached(sites: [Site], height: Int) -> List<Int> {
+  proved require is_from_left(sites) and every site in sites { site.y < 100 * height }
+  claim result.size == sites.size and every first in result { first >= 0 }
+  claim every site, first in result {
+    every row in 0..first { not is_exposed(sites, site, row) }
+  }
+
   rows_above = sites.map(site => (site.y - middle(0)).floor_div(units_per_cell))
   arrivals = group_by_row(rows_above, height)
   var first_rows = rows_above.map(row => row + 1)
   var active = List<Int>(), winners = List<Rival>()
   for row in reverse 0..height {
+    invariant is_rising(active)
+      and every site in active { 0 <= site < sites.size and rows_above[site] >= row }
+    invariant first_rows.size == sites.size
+      and every site, first in first_rows { 0 <= first <= rows_above[site] + 1 }
+    invariant every site in 0..sites.size {
+      if rows_above[site] >= row and is_exposed(sites, site, row) { active.has(site) }
+    }
+
+    invariant every site, first in first_rows {
+      every done in row..first { not is_exposed(sites, site, done) }
+    }
+
+    proof exposed_on_the_way(sites, row + 1, row)
     find_winners(sites, merged(active, arrivals[row]), row, edit winners)
     active = winners.map(winner => winner.site)
-    for site in active { first_rows[site] = row }
+    prove every site in 0..sites.size {
+      if rows_above[site] >= row and is_exposed(sites, site, row) { active.has(site) }
+    }
+
+    spec before = first_rows
+    for at, site in active {
+      invariant first_rows.size == before.size and every other in 0..before.size {
+        first_rows[other] == if active[..at].has(other) { row } else { before[other] }
+      }
+
+      first_rows[site] = row
+    }
   }
 
   first_rows
@@ -80,6 +122,15 @@ fn first_rows_reached(sites: [Site], height: Int) -> List<Int> {
 
 // Lists the sites that belong to each row, and leaves out any whose row is off the grid.
 fn group_by_row(rows: [Int], height: Int) -> List<List<Int>> {
+  claim result.size == height
+  claim every row, group in result {
+    is_rising(group) and every site in group { 0 <= site < rows.size and rows[site] == row }
+  }
+
+  claim every site, row in rows {
+    if 0 <= row < height { result[row].has(site) }
+  }
+
   var groups = List.filled(height, List<Int>())
   for site, row in rows {
     if 0 <= row < height { groups[row].push(site) }
@@ -89,9 +140,17 @@ fn group_by_row(rows: [Int], height: Int) -> List<List<Int>> {
 }
 
 fn merged(sorted: [Int], others: [Int]) -> List<Int> {
+  proved require is_rising(sorted) and is_rising(others)
+  claim is_rising(result) and is_permutation(result, sorted + others)
+
   var all = List<Int>(), done = 0
   all.reserve(sorted.size + others.size)
-  for site in sorted {
+  for at, site in sorted {
+    invariant is_rising(all) and is_permutation(all, sorted[..at] + others[..done])
+    invariant every item in all {
+      (at == sorted.size or item <= sorted[at]) and (done == others.size or item <= others[done])
+    }
+
     while done < others.size and others[done] < site {
       all.push(others[done])
       done += 1
@@ -107,8 +166,21 @@ fn merged(sorted: [Int], others: [Int]) -> List<Int> {
 // Finds the candidates that are nearest to some stretch of the line through the middle of a row,
 // even a stretch that falls between two cells or off the grid.
 fn find_winners(sites: [Site], candidates: [Int], row: Int, edit winners: List<Rival>) {
+  proved require is_from_left(sites) and is_rising(candidates)
+  claim is_chain(sites, winners, row) and is_rising(winners.map(winner => winner.site))
+  claim every winner in winners { candidates.has(winner.site) }
+  claim every site in candidates {
+    if is_exposed(sites, site, row) { has_won(winners, site) }
+  }
+
   winners.clear()
-  for site in candidates {
+  for at, site in candidates {
+    invariant is_chain(sites, winners, row) and is_rising(winners.map(winner => winner.site))
+    invariant every winner in winners { candidates[..at].has(winner.site) }
+    invariant every done in candidates[..at] {
+      if is_exposed(sites, done, row) { has_won(winners, done) }
+    }
+
     down = sites[site].y - middle(row)
     rival = Rival { site, x: sites[site].x, gap: down * down }
     if winners.last() is some(last) and last.x == rival.x {
@@ -118,6 +190,17 @@ fn find_winners(sites: [Site], candidates: [Int], row: Int, edit winners: List<R
 
     while winners.size >= 2
         and is_hidden(winners[winners.size - 2], winners[winners.size - 1], rival) {
+      invariant is_chain(sites, winners, row) and is_rising(winners.map(winner => winner.site))
+      invariant every winner in winners { candidates[..at].has(winner.site) }
+      invariant every done in candidates[..at] {
+        if is_exposed(sites, done, row) { has_won(winners, done) }
+      }
+
+      invariant winners.is_empty() or winners[winners.size - 1].x < rival.x
+
+      spec (left, hidden) = (winners[winners.size - 2].site, winners[winners.size - 1].site)
+      prove room(sites[left], sites[hidden], sites[site], row) <= 0
+      prove not is_exposed(sites, hidden, row)
       _ = winners.pop()
     }
 
