@@ -25,6 +25,11 @@ pub fn assign(width: Side, height: Side, points: [Point]) -> List<Run> {
   require not points.is_empty()
   proved require every point in points { point.row() < height }
   claim covers(result, width, width * height)
+  claim every run in result {
+    every column in run.span.start..run.span.end {
+      is_nearest(points, run.dot, column, run.span.row)
+    }
+  }
 
   sites = sites_from_left(points)
   first_rows = first_rows_reached(sites, height)
@@ -32,24 +37,66 @@ pub fn assign(width: Side, height: Side, points: [Point]) -> List<Run> {
   var runs = List<Run>(), active = List<Int>(), winners = List<Rival>()
   var last_won = List.filled(sites.size, -1)
   for row in 0..height {
-    invariant is_rising(active)
+    invariant is_rising(active) and every run in runs { is_owned(sites, run) }
+    invariant every site, first in first_rows {
+      if first < row and (sites[site].y >= 100 * row - 50 or is_exposed(sites, site, row - 1)) {
+        active.has(site)
+      }
+    }
 
+    proof exposed_on_the_way(sites, row - 1, row)
     active = merged(active, arrivals[row])
+    prove every site, first in first_rows {
+      if (first <= row and sites[site].y >= 100 * row + 50) or is_exposed(sites, site, row) {
+        active.has(site)
+      }
+    }
+
     find_winners(sites, active, row, edit winners)
     add_runs(sites, winners, row, width, edit runs)
 
     // A site that lost may still win a later row, but only if the sweep hasn't passed it yet.
     for winner in winners { last_won[winner.site] = row }
+    prove every winner in winners { last_won[winner.site] == row }
+    prove every site in 0..sites.size {
+      if is_exposed(sites, site, row) { last_won[site] == row }
+    }
+
+    spec rivals = active
     active.retain(site => last_won[site] == row or sites[site].y >= middle(row))
+    prove every site in rivals {
+      if last_won[site] == row or sites[site].y >= 100 * row + 50 { active.has(site) }
+    }
+  }
+
+  prove every run in runs {
+    every column in run.span.start..run.span.end {
+      is_nearest(points, run.dot, column, run.span.row)
+    }
+  } by {
+    owner_is_nearest(sites, points, column, run.span.row)
   }
 
   runs
 }
 
+// Says that no other dot is nearer to the middle of the cell, or wins a tie with this one.
+pub spec fn is_nearest(points: [Point], dot: Int, column: Int, row: Int) -> Bool {
+  0 <= dot < points.size and every other, point in points {
+    rank(points[dot], dot, column, row) <= rank(point, other, column, row)
+  }
+}
+
+spec fn rank(point: Point, dot: Int, column: Int, row: Int) -> (Int, Int, Int, Int) {
+  (across, down) = (point.x.units - (100 * column + 50), point.y.units - (100 * row + 50))
+  (across * across + down * down, across, down, dot)
+}
+
 // Says that the runs follow each other without a gap or an overlap, from cell 0 up to cell_count.
 pub spec fn covers(runs: [Run], width: Int, cell_count: Int) -> Bool {
   reach(runs, width, runs.size) == cell_count and every at, run in runs {
-    run.span.row * width + run.span.start == reach(runs, width, at)
+    0 <= run.span.start < run.span.end <= width
+      and run.span.row * width + run.span.start == reach(runs, width, at)
   }
 }
 
@@ -59,12 +106,7 @@ pub spec fn reach(runs: [Run], width: Int, count: Int) -> Int {
 }
 
 fn sites_from_left(points: [Point]) -> List<Site> {
-  claim is_from_left(result)
-  claim every site in result {
-    0 <= site.dot < points.size
-      and site.x == points[site.dot].x.units
-      and site.y == points[site.dot].y.units
-  }
+  claim is_from_left(result) and stand_for(result, points)
 
   var sites = List.filled_by(points.size, dot => {
     Site { x: points[dot].x.units, y: points[dot].y.units, dot }
@@ -228,14 +270,33 @@ fn boundary(left: Rival, right: Rival) -> Int {
 fn add_runs(sites: [Site], winners: [Rival], row: Int, width: Int, edit runs: List<Run>) {
   require not winners.is_empty()
   proved require width >= 0 and covers(runs, width, row * width)
-  claim covers(runs, width, (row + 1) * width)
+  proved require is_from_left(sites) and is_chain(sites, winners, row)
+  proved require every site in 0..sites.size {
+    if is_exposed(sites, site, row) { has_won(winners, site) }
+  }
+
+  proved require every run in runs { is_owned(sites, run) }
+  claim covers(runs, width, (row + 1) * width) and every run in runs { is_owned(sites, run) }
 
   var start = 0
   for at, winner in winners {
-    invariant start <= width and covers(runs, width, row * width + start)
+    invariant 0 <= start <= width and covers(runs, width, row * width + start)
+    invariant every run in runs { is_owned(sites, run) }
+    invariant at == 0
+      or every column in start..width { takes_over(sites, winners, at, column, row) }
 
     end = if at + 1 < winners.size { min(boundary(winner, winners[at + 1]), width) } else { width }
+    prove every column in 0..width {
+      takes_over(sites, winners, at + 1, column, row) == (end <= column)
+    } by {
+      if at + 1 < winners.size { takes_over_at_boundary(sites, winners, at + 1, column, row) }
+    }
+
     if end > start {
+      prove every column in start..end { winner.site == owner(sites, column, row) } by {
+        winner_owns(sites, winners, at, column, row)
+      }
+
       runs.push(Run { dot: sites[winner.site].dot, span: Span { row, start, end } })
       start = end
     }

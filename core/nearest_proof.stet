@@ -44,7 +44,7 @@ spec fn has_room(sites: [Site], site: Site, row: Int) -> Bool {
 spec fn is_from_left(sites: [Site]) -> Bool {
   every j in 0..sites.size {
     every i in 0..j {
-      sites[i].x < sites[j].x or (sites[i].x == sites[j].x and sites[i].y <= sites[j].y)
+      sites[i].x < sites[j].x or (sites[i].x == sites[j].x and sites[i].y < sites[j].y)
     }
   }
 }
@@ -133,6 +133,157 @@ proof fn exposed_on_the_way(sites: [Site], row: Int, far: Int) {
       }
     } by {
       room_on_the_way(left, site, right, row, far)
+    }
+  }
+}
+
+spec fn distance_at(site: Site, column: Int, row: Int) -> Int {
+  opaque
+
+  (site.x - (100 * column + 50)) * (site.x - (100 * column + 50)) + gap_at(site, row)
+}
+
+// The site that's nearest to a cell, or the first of those that tie.
+spec fn owner(sites: [Site], column: Int, row: Int) -> Int {
+  claim sites.is_empty() or 0 <= result < sites.size
+  claim every at, other in sites {
+    distance_at(sites[result], column, row) + Int(at < result) <= distance_at(other, column, row)
+  }
+
+  last = sites.size - 1
+  if last <= 0 { return 0 }
+  best = owner(sites[..last], column, row)
+  if distance_at(sites[last], column, row) < distance_at(sites[best], column, row) {
+    last
+  } else {
+    best
+  }
+}
+
+spec fn is_owned(sites: [Site], run: Run) -> Bool {
+  sites.size > 0 and every column in run.span.start..run.span.end {
+    run.dot == sites[owner(sites, column, run.span.row)].dot
+  }
+}
+
+// At any cell, a site that beats both its neighbors has room, and one that beats neither has none.
+proof fn room_at_cell(left: Site, site: Site, right: Site, column: Int, row: Int) {
+  require left.x < site.x < right.x
+
+  spec left_lead = distance_at(left, column, row) - distance_at(site, column, row)
+  spec right_lead = distance_at(right, column, row) - distance_at(site, column, row)
+  claim if left_lead > 0 and right_lead >= 0 { room(left, site, right, row) > 0 }
+  claim if left_lead <= 0 and right_lead <= 0 { room(left, site, right, row) <= 0 }
+
+  prove room(left, site, right, row)
+    == left_lead * (right.x - site.x) + right_lead * (site.x - left.x)
+}
+
+proof fn owner_is_exposed(sites: [Site], column: Int, row: Int) {
+  require sites.size > 0, is_from_left(sites)
+  claim is_exposed(sites, owner(sites, column, row), row)
+
+  site = sites[owner(sites, column, row)]
+  prove leads_column(sites, owner(sites, column, row), row)
+  prove every left in sites {
+    every right in sites {
+      if left.x < site.x < right.x { room(left, site, right, row) > 0 }
+    }
+  } by {
+    room_at_cell(left, site, right, column, row)
+  }
+}
+
+// Along a chain, the distance to a cell falls and then rises. So a winner that beats its neighbors
+// beats the rest too.
+proof fn winner_owns(sites: [Site], winners: [Rival], at: Int, column: Int, row: Int) {
+  require is_from_left(sites), is_chain(sites, winners, row), 0 <= at < winners.size
+  require every site in 0..sites.size {
+    if is_exposed(sites, site, row) { has_won(winners, site) }
+  }
+
+  require at == 0 or takes_over(sites, winners, at, column, row)
+  require not takes_over(sites, winners, at + 1, column, row)
+  claim winners[at].site == owner(sites, column, row)
+
+  owner_is_exposed(sites, column, row)
+  prove every next in 2..winners.size {
+    if takes_over(sites, winners, next, column, row) {
+      takes_over(sites, winners, next - 1, column, row)
+    }
+  } by {
+    room_at_cell(
+      sites[winners[next - 2].site],
+      sites[winners[next - 1].site],
+      sites[winners[next].site],
+      column,
+      row,
+    )
+  }
+
+  prove every back in 0..at { takes_over(sites, winners, at - back, column, row) }
+  prove every next in at + 1..winners.size { not takes_over(sites, winners, next, column, row) }
+  if winners.find_where(winner => winner.site == owner(sites, column, row)) is some(found) {
+    prove if found < at {
+      takes_over(sites, winners, at - (at - found - 1), column, row)
+    }
+
+    prove found == 0 or takes_over(sites, winners, found, column, row)
+  }
+}
+
+// Says that this winner is nearer to the cell than the one before it is.
+spec fn takes_over(sites: [Site], winners: [Rival], at: Int, column: Int, row: Int) -> Bool {
+  0 < at < winners.size
+    and sites.get(winners[at - 1].site) is some(left)
+    and sites.get(winners[at].site) is some(right)
+    and distance_at(right, column, row) < distance_at(left, column, row)
+}
+
+proof fn takes_over_at_boundary(sites: [Site], winners: [Rival], at: Int, column: Int, row: Int) {
+  require is_chain(sites, winners, row), 0 < at < winners.size
+
+  spec (left, right) = (sites[winners[at - 1].site], sites[winners[at].site])
+  spec apart = (right.x - left.x) * 100
+  spec lead = lift_at(right, row) - lift_at(left, row) + apart
+  claim takes_over(sites, winners, at, column, row) == (lead.floor_div(2 * apart) <= column)
+
+  prove distance_at(right, column, row) - distance_at(left, column, row)
+    == lead - 2 * apart * (column + 1)
+  quotient_at_most(lead, 2 * apart, column)
+}
+
+proof fn quotient_at_most(number: Int, divisor: Int, limit: Int) {
+  require divisor > 0
+  claim (number.floor_div(divisor) <= limit) == (number < divisor * (limit + 1))
+}
+
+spec fn is_at(site: Site, point: Point) -> Bool {
+  site.x == point.x.units and site.y == point.y.units
+}
+
+// Says that each site is one of the points, and that each place has its first point as a site.
+spec fn stand_for(sites: [Site], points: [Point]) -> Bool {
+  (every site in sites {
+    0 <= site.dot < points.size and is_at(site, points[site.dot])
+  })
+    and every dot, point in points {
+      any site in sites { is_at(site, point) and site.dot <= dot }
+    }
+}
+
+proof fn owner_is_nearest(sites: [Site], points: [Point], column: Int, row: Int) {
+  require sites.size > 0, is_from_left(sites), stand_for(sites, points)
+  claim is_nearest(points, sites[owner(sites, column, row)].dot, column, row)
+
+  best = sites[owner(sites, column, row)].dot
+  prove every dot, point in points {
+    rank(points[best], best, column, row) <= rank(point, dot, column, row)
+  } by {
+    if sites.find_where(site => is_at(site, point) and site.dot <= dot) is some(at) {
+      prove distance_at(sites[at], column, row) == rank(point, dot, column, row).0
+      prove distance_at(sites[owner(sites, column, row)], column, row)
+        == rank(points[best], best, column, row).0
     }
   }
 }
