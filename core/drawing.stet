@@ -7,6 +7,7 @@ import ./picture { Picture }
 import ./point { Point }
 import ./round
 import ./settings { Settings }
+import ./share { due, due_along, is_shared_out }
 import ./territory { survey }
 
 pub type Drawing {
@@ -21,6 +22,8 @@ pub type Drawing {
   is_winding_down: List<Bool>,
 }
   claim @dots.sum(dot => dot.share) == @picture.total()
+  claim is_shared_out(@picture, @dots)
+  claim every dot in @dots { dot.share >= 0 }
   claim every dot in @dots { @picture.contains(dot.point) }
   claim every pub method { pins(@dots) == pins(old @dots) }
 
@@ -202,16 +205,26 @@ fn share_out(picture: Picture, settings: Settings, edit dots: List<Dot>) -> List
   proved require not dots.is_empty() or picture.total() == 0
   proved require every dot in dots { picture.contains(dot.point) }
   claim dots.sum(dot => dot.share) == picture.total()
+  claim is_shared_out(picture, dots) and every dot in dots { dot.share >= 0 }
   claim same_places(dots, old dots) and pins(dots) == pins(old dots)
 
   if dots.is_empty() { return [] }
 
-  runs = nearest.assign(picture.width, picture.height, dots.map(dot => dot.point))
+  points = dots.map(dot => dot.point)
+  runs = nearest.assign(picture.width, picture.height, points)
   var shares = List.filled(dots.size, 0)
   for at, run in runs {
     invariant shares.sum() == picture.weight_before(nearest.reach(runs, picture.width, at))
+    invariant every dot, share in shares {
+      share == due(picture, points, dot, nearest.reach(runs, picture.width, at))
+    }
 
     shares[run.dot] += picture.weight(run.span)
+    prove every dot, share in shares {
+      share == due(picture, points, dot, nearest.reach(runs, picture.width, at + 1))
+    } by {
+      due_along(picture, points, run, dot)
+    }
   }
 
   for index, edit dot in dots {
@@ -219,5 +232,6 @@ fn share_out(picture: Picture, settings: Settings, edit dots: List<Dot>) -> List
     dot.radius = settings.radius_for(dot.share, dot.is_pinned)
   }
 
+  prove dots.map(dot => dot.point) == points
   runs
 }

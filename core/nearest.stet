@@ -95,7 +95,8 @@ spec fn rank(point: Point, dot: Int, column: Int, row: Int) -> (Int, Int, Int, I
 // Says that the runs follow each other without a gap or an overlap, from cell 0 up to cell_count.
 pub spec fn covers(runs: [Run], width: Int, cell_count: Int) -> Bool {
   reach(runs, width, runs.size) == cell_count and every at, run in runs {
-    0 <= run.span.start < run.span.end <= width
+    0 <= run.span.row
+      and 0 <= run.span.start < run.span.end <= width
       and run.span.row * width + run.span.start == reach(runs, width, at)
   }
 }
@@ -269,7 +270,7 @@ fn boundary(left: Rival, right: Rival) -> Int {
 
 fn add_runs(sites: [Site], winners: [Rival], row: Int, width: Int, edit runs: List<Run>) {
   require not winners.is_empty()
-  proved require width >= 0 and covers(runs, width, row * width)
+  proved require row >= 0 and width >= 0 and covers(runs, width, row * width)
   proved require is_from_left(sites) and is_chain(sites, winners, row)
   proved require every site in 0..sites.size {
     if is_exposed(sites, site, row) { has_won(winners, site) }

@@ -18,6 +18,7 @@ pub type Picture {
   claim @running.size == @width * @height + 1
     and @running[0] == 0
     and @running[@width * @height] >= 0
+  claim every cell in 1..@running.size { @running[cell - 1] <= @running[cell] }
   claim @mask.size == @width * @height and @edges.size == @height
   claim every row, columns in @edges {
     every column in columns { 0 <= column < @width and @mask[row * @width + column] }
@@ -65,6 +66,12 @@ pub fn Picture.new(width: Int, height: Int, densities: [Int], mask: [Bool]) -> P
   }
 
   claim if succeeds {
+    result.width == width and result.height == height and every cell, density in densities {
+      result.density(cell) == if mask[cell] { density } else { 0 }
+    }
+  }
+
+  claim if succeeds {
     every point: Point {
       (column, row) = (point.x.units / 100, point.y.units / 100)
       result.contains(point) == (column < width and row < height and mask[row * width + column])
@@ -78,6 +85,7 @@ pub fn Picture.new(width: Int, height: Int, densities: [Int], mask: [Bool]) -> P
   var running = List.filled(cell_count + 1, 0)
   for cell in 0..cell_count {
     invariant running[cell] == masked_total(densities, mask, cell)
+    invariant every done in 1..cell + 1 { running[done - 1] <= running[done] }
 
     density = if mask[cell] { densities[cell] } else { 0 }
     if density < 0 { fail :negative_density(cell % width, cell / width) }
@@ -97,6 +105,12 @@ spec fn masked_total(densities: [Int], mask: [Bool], count: Int) -> Int {
 // Makes a picture whose mask is the whole grid.
 pub fn Picture.unmasked(width: Int, height: Int, densities: [Int]) -> Picture fails PictureError {
   claim if succeeds { result.total() == densities.sum() }
+  claim if succeeds {
+    result.width == width
+      and result.height == height
+      and every cell, density in densities { result.density(cell) == density }
+  }
+
   claim if succeeds {
     every point: Point {
       result.contains(point) == (point.x.units < 100 * width and point.y.units < 100 * height)
@@ -128,6 +142,13 @@ fn find_edges(line: [Bool]) -> List<Int> {
 pub fn Picture.total(self) -> Int { @running[@width * @height] }
 
 internal spec fn Picture.weight_before(self, cell: Int) -> Int { @running.get(cell) else 0 }
+
+// A cell's density, which is 0 outside the mask.
+internal spec fn Picture.density(self, cell: Int) -> Int {
+  claim result >= 0
+
+  if 0 <= cell < @width * @height { @weight_before(cell + 1) - @weight_before(cell) } else { 0 }
+}
 
 internal fn Picture.weight(self, span: Span) -> Int {
   @running[span.row * @width + span.end] - @running[span.row * @width + span.start]
