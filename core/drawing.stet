@@ -24,6 +24,7 @@ pub type Drawing {
   claim @dots.sum(dot => dot.share) == @picture.total()
   claim is_shared_out(@picture, @dots)
   claim every dot in @dots { dot.share >= 0 }
+  claim are_sized(@settings, @dots)
   claim every dot in @dots { @picture.contains(dot.point) }
   claim every pub method { pins(@dots) == pins(old @dots) }
 
@@ -33,6 +34,12 @@ pub data PinOutsideMask { index: Int, point: Point }
 pub PinOutsideMask is Shown {
   fn text(self) -> Text {
     "the dot that's pinned at ({@point.x}, {@point.y}) is outside the mask"
+  }
+}
+
+spec fn are_sized(settings: Settings, dots: [Dot]) -> Bool {
+  every dot in dots {
+    identical(dot.radius, settings.radius_for(dot.share, dot.is_pinned))
   }
 }
 
@@ -206,6 +213,7 @@ fn share_out(picture: Picture, settings: Settings, edit dots: List<Dot>) -> List
   proved require every dot in dots { picture.contains(dot.point) }
   claim dots.sum(dot => dot.share) == picture.total()
   claim is_shared_out(picture, dots) and every dot in dots { dot.share >= 0 }
+  claim are_sized(settings, dots)
   claim same_places(dots, old dots) and pins(dots) == pins(old dots)
 
   if dots.is_empty() { return [] }

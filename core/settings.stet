@@ -40,6 +40,13 @@ pub fn Settings.new(
   tolerance: F64 = 0.02,
   patience: Size = 100,
 ) -> Settings fails SettingsError {
+  // The limits that a drawing's claims speak of are the ones that were given.
+  claim if succeeds {
+    result.amount == amount
+      and result.lower == (lower else (amount - amount / 3))
+      and result.upper == (upper else min(amount + amount / 3, Int.max_value()))
+  }
+
   // No share can be larger than an Int, so a limit that stops there means the same.
   highest = upper else amount.saturating_add(amount / 3)
   lowest = lower else (amount - amount / 3)
