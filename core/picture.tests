@@ -30,6 +30,14 @@ test "the total may be as large as an Int, and no larger" {
   expect Picture.unmasked(2, 1, [Int.max_value(), 1]) fails :total_too_large
 }
 
+test "pictures of different widths are compared by column and row" {
+  narrow = Picture.new(2, 2, [1, 2, 3, 0], [true, true, true, false])
+  wide = Picture.new(3, 2, [1, 9, 0, 3, 0, 5], [true, true, false, true, false, true])
+  expect wide.matches_along(narrow, Span { row: 1, start: 0, end: 2 })
+  expect not wide.matches_along(narrow, Span { row: 1, start: 0, end: 3 })
+  expect not wide.matches_along(narrow, Span { row: 0, start: 0, end: 2 })
+}
+
 test "an empty mask has no nearest point" {
   expect Picture.new(2, 1, [1, 1], [false, false]).nearest_inside(Point { x: 1, y: 0 }) is none
   expect Picture.unmasked(0, 0, []).nearest_inside(Point { x: 1, y: 0 }) is none

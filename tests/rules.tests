@@ -74,6 +74,18 @@ test "every drawing settles, and only a single cell can then be over the limit" 
   }
 }
 
+test "a settled drawing has no empty free dot, and stays settled" (seed: u32) {
+  var rng = random.new(seed)
+  scene = Scene.random(edit rng)
+  var drawing = Drawing.new(scene.picture(), random_settings(edit rng), scene.random_dots(edit rng))
+  expect drawing.settle()
+  dots = drawing.dots
+  expect dots.all(dot => dot.is_pinned or dot.share > 0)
+  for _ in 0..5 {
+    expect drawing.settle(max_rounds: 1) and drawing.dots == dots
+  }
+}
+
 test "with no tolerance, free dots come to rest at the centers of their shares" (seed: u32) {
   var rng = random.new(seed)
   scene = Scene.random(edit rng)

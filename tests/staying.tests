@@ -122,6 +122,14 @@ test "a dot whose cells change gets more patience, and so do its neighbors" {
   expect movers(stopped_row(), blank_masked) == [4, 5]
 }
 
+test "two changes before a round both count, and the dots between them stay" {
+  var drawing = stopped_row(), scene = row()
+  scene.densities[100] += 1
+  drawing.set_picture(scene.picture())
+  scene.densities[0] += 1
+  expect movers(drawing, scene) == [0, 1, 4, 5]
+}
+
 test "a grid that's cut or extended gives more patience along that edge" {
   expect movers(stopped_row(), Scene.of(each(100, 200), 1, (_, _) => 2)) == [4, 5]
   expect movers(stopped_row(), Scene.of(128, 2, (_, y) => 2 - 2 * y)) == [0, 1, 2, 3, 4, 5]
