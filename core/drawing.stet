@@ -156,7 +156,6 @@ pub fn Drawing.settle(edit self, max_rounds: Size = 500) -> Bool {
 
   for done in 0..max_rounds {
     invariant @rounds == old @rounds + done and identical(after_rounds(old self, done), some(self))
-    invariant every earlier in 0..done { not is_still(old self, earlier) }
 
     if @step().all(fate => fate is :stayed) { return true }
   }

@@ -37,7 +37,7 @@ pub fn assign(width: Side, height: Side, points: [Point]) -> List<Run> {
   var runs = List<Run>(), active = List<Int>(), winners = List<Rival>()
   var last_won = List.filled(sites.size, -1)
   for row in 0..height {
-    invariant is_rising(active) and every run in runs { is_owned(sites, run) }
+    // A site that has arrived is active until the sweep passes it, and then while it's exposed.
     invariant every site, first in first_rows {
       if first < row and (sites[site].y >= 100 * row - 50 or is_exposed(sites, site, row - 1)) {
         active.has(site)
@@ -58,15 +58,8 @@ pub fn assign(width: Side, height: Side, points: [Point]) -> List<Run> {
     // A site that lost may still win a later row, but only if the sweep hasn't passed it yet.
     for winner in winners { last_won[winner.site] = row }
     prove every winner in winners { last_won[winner.site] == row }
-    prove every site in 0..sites.size {
-      if is_exposed(sites, site, row) { last_won[site] == row }
-    }
 
-    spec rivals = active
     active.retain(site => last_won[site] == row or sites[site].y >= middle(row))
-    prove every site in rivals {
-      if last_won[site] == row or sites[site].y >= 100 * row + 50 { active.has(site) }
-    }
   }
 
   prove every run in runs {
@@ -137,10 +130,6 @@ fn first_rows_reached(sites: [Site], height: Int) -> List<Int> {
       and every site, first in first_rows { 0 <= first <= rows_above[site] + 1 }
     invariant every site in 0..sites.size {
       if rows_above[site] >= row and is_exposed(sites, site, row) { active.has(site) }
-    }
-
-    invariant every site, first in first_rows {
-      every done in row..first { not is_exposed(sites, site, done) }
     }
 
     proof exposed_on_the_way(sites, row + 1, row)
@@ -220,9 +209,6 @@ fn find_winners(sites: [Site], candidates: [Int], row: Int, edit winners: List<R
   for at, site in candidates {
     invariant is_chain(sites, winners, row) and is_rising(winners.map(winner => winner.site))
     invariant every winner in winners { candidates[..at].has(winner.site) }
-    invariant every done in candidates[..at] {
-      if is_exposed(sites, done, row) { has_won(winners, done) }
-    }
 
     down = sites[site].y - middle(row)
     rival = Rival { site, x: sites[site].x, gap: down * down }
@@ -234,15 +220,13 @@ fn find_winners(sites: [Site], candidates: [Int], row: Int, edit winners: List<R
     while winners.size >= 2
         and is_hidden(winners[winners.size - 2], winners[winners.size - 1], rival) {
       invariant is_chain(sites, winners, row) and is_rising(winners.map(winner => winner.site))
-      invariant every winner in winners { candidates[..at].has(winner.site) }
-      invariant every done in candidates[..at] {
-        if is_exposed(sites, done, row) { has_won(winners, done) }
-      }
 
       invariant winners.is_empty() or winners[winners.size - 1].x < rival.x
 
       spec (left, hidden) = (winners[winners.size - 2].site, winners[winners.size - 1].site)
       prove room(sites[left], sites[hidden], sites[site], row) <= 0
+
+      // So a site that could win a cell is never the one that's dropped.
       prove not is_exposed(sites, hidden, row)
       _ = winners.pop()
     }
@@ -282,7 +266,6 @@ fn add_runs(sites: [Site], winners: [Rival], row: Int, width: Int, edit runs: Li
   var start = 0
   for at, winner in winners {
     invariant 0 <= start <= width and covers(runs, width, row * width + start)
-    invariant every run in runs { is_owned(sites, run) }
     invariant at == 0
       or every column in start..width { takes_over(sites, winners, at, column, row) }
 

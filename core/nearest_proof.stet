@@ -101,32 +101,12 @@ proof fn room_on_the_way(left: Site, site: Site, right: Site, row: Int, far: Int
 proof fn weighted_square(across: Int, down: Int, weight: Int) {
   require across > 0, weight > 0
   claim (across * across + down * down) * weight > 0
-
-  prove across * across > 0 and down * down >= 0
-
-  mul_monotonic(1, across * across + down * down, weight)
-}
-
-proof fn gap_on_the_way(site: Site, other: Site, margin: Int, row: Int, far: Int) {
-  require 0 <= margin <= 1,
-    leads_to(site, row, far),
-    gap_at(site, far) + margin <= gap_at(other, far)
-  claim gap_at(site, row) + margin <= gap_at(other, row)
-
-  prove gap_at(other, row) - gap_at(site, row)
-    == (other.y - site.y) * (other.y + site.y - 200 * row - 100)
 }
 
 proof fn exposed_on_the_way(sites: [Site], row: Int, far: Int) {
   claim every at, site in sites {
     if is_exposed(sites, at, far) and leads_to(site, row, far) { is_exposed(sites, at, row) }
   } by {
-    prove every index, other in sites {
-      if other.x == site.x { gap_at(site, row) + Int(index < at) <= gap_at(other, row) }
-    } by {
-      gap_on_the_way(site, other, Int(index < at), row, far)
-    }
-
     prove every left in sites {
       every right in sites {
         if left.x < site.x < right.x { room(left, site, right, row) > 0 }
@@ -184,7 +164,6 @@ proof fn owner_is_exposed(sites: [Site], column: Int, row: Int) {
   claim is_exposed(sites, owner(sites, column, row), row)
 
   site = sites[owner(sites, column, row)]
-  prove leads_column(sites, owner(sites, column, row), row)
   prove every left in sites {
     every right in sites {
       if left.x < site.x < right.x { room(left, site, right, row) > 0 }
@@ -224,10 +203,6 @@ proof fn winner_owns(sites: [Site], winners: [Rival], at: Int, column: Int, row:
   prove every back in 0..at { takes_over(sites, winners, at - back, column, row) }
   prove every next in at + 1..winners.size { not takes_over(sites, winners, next, column, row) }
   if winners.find_where(winner => winner.site == owner(sites, column, row)) is some(found) {
-    prove if found < at {
-      takes_over(sites, winners, at - (at - found - 1), column, row)
-    }
-
     prove found == 0 or takes_over(sites, winners, found, column, row)
   }
 }
@@ -250,12 +225,6 @@ proof fn takes_over_at_boundary(sites: [Site], winners: [Rival], at: Int, column
 
   prove distance_at(right, column, row) - distance_at(left, column, row)
     == lead - 2 * apart * (column + 1)
-  quotient_at_most(lead, 2 * apart, column)
-}
-
-proof fn quotient_at_most(number: Int, divisor: Int, limit: Int) {
-  require divisor > 0
-  claim (number.floor_div(divisor) <= limit) == (number < divisor * (limit + 1))
 }
 
 spec fn is_at(site: Site, point: Point) -> Bool {
@@ -275,15 +244,4 @@ spec fn stand_for(sites: [Site], points: [Point]) -> Bool {
 proof fn owner_is_nearest(sites: [Site], points: [Point], column: Int, row: Int) {
   require sites.size > 0, is_from_left(sites), stand_for(sites, points)
   claim is_nearest(points, sites[owner(sites, column, row)].dot, column, row)
-
-  best = sites[owner(sites, column, row)].dot
-  prove every dot, point in points {
-    rank(points[best], best, column, row) <= rank(point, dot, column, row)
-  } by {
-    if sites.find_where(site => is_at(site, point) and site.dot <= dot) is some(at) {
-      prove distance_at(sites[at], column, row) == rank(point, dot, column, row).0
-      prove distance_at(sites[owner(sites, column, row)], column, row)
-        == rank(points[best], best, column, row).0
-    }
-  }
 }

@@ -215,8 +215,6 @@ pub fn Picture.nearest_inside(self, point: Point) -> Point? {
   var best: Point? = none
   home = min(point.row(), @height - 1)
   for row in reverse 0..home + 1 {
-    invariant best is not none or every done in row..home + 1 { @edges[done].is_empty() }
-
     if is_out_of_reach(row, point, best) { break }
     best = nearer(point, best, @nearest_in_row(point, row))
   }

@@ -39,9 +39,6 @@ pub proof fn due_along(picture: Picture, points: [Point], run: Run, dot: Int) {
 
   prove every cell in start..end {
     is_nearest(points, dot, cell % picture.width, cell / picture.width) == (dot == run.dot)
-  } by {
-    index_splits(run.span.row, cell - run.span.row * picture.width, picture.width)
-    prove is_nearest(points, run.dot, cell - run.span.row * picture.width, run.span.row)
   }
 
   prove every cell in start..end + 1 {
