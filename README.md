@@ -35,7 +35,7 @@ demo/main.stet draws a shaded ball, moves the light, and prints both drawings:
 | `Drawing.new(picture, settings, from: dots)` | Starts from any dots, such as pins or those of an earlier drawing, or from one dot if you give none. |
 | `drawing.settle(max_rounds: 500)` | Runs rounds until one changes nothing, and says whether it got there. |
 | `drawing.step()` | Runs one round, and says whether each dot stayed, moved, split or was removed. |
-| `drawing.set_picture(picture)` | Swaps the picture and keeps the dots, which mostly stay put where it hasn't changed. |
+| `drawing.set_picture(picture)` | Swaps the picture and keeps the dots. See below for which of them then move. |
 | `drawing.dots` | Has each dot's `point`, `radius`, `share` and `is_pinned`. Dots can be saved as JSON. |
 
 | Setting | Default | What it is |
@@ -49,17 +49,25 @@ Positions are exact decimals with two places, measured in cells, so the middle o
 
 **A cell is never divided.** One that's denser than `upper` gets a single large dot. For even spacing, make `amount` about ten times your largest density or more, and use a finer grid if that leaves too few dots.
 
+**A new picture stirs the dots around what has changed.** The same picture again changes nothing in a settled drawing. Otherwise movement spreads out from the change and usually fades within a few dots, though narrow limits can carry it much further. If the drawing had run out of patience, only the dots whose cells changed and their neighbors get more. `Drawing.new` gives all its dots full patience, so settling saved dots again can move them anywhere that they were still restless.
+
 With 100,000 dots on 12 million cells, a round takes about 0.1 seconds on one core. Most pictures settle in 30 to 100 rounds.
 
 ## What's proved
 These hold for every drawing, from the moment it's made and after each call that returns:
 - The shares add up to exactly the total of the densities that you gave inside the mask.
+- Each dot's share is the sum of those densities over the cells whose middles are nearest to it, so it's never negative. A tie goes to the leftmost dot, then the topmost, then the first.
 - Every dot is in a cell of the mask.
 - The pinned dots are the ones that you gave, where you put them. A start or a new picture is refused just when a pin is outside its mask, and a refused picture changes nothing.
+- A start or a new picture keeps all the dots, in order, unless its mask is empty. It moves only those that are outside the mask. It adds one only if there were none and the picture isn't blank.
 - In a round, a dot splits only if its share is above `upper`, and is removed only if its share is below `lower`. The new dots are exactly those that `step` reports.
+- `settle` does just what repeated calls of `step` would. It returns true at the first round in which every dot stays, and false only after `max_rounds` rounds without one.
+- A dot's size is always worked out from the share that it has now. The formula itself is only tested.
 
 These are only tested:
-- That each cell goes to its *nearest* dot, which is compared with trying every dot.
-- That dots move to their centers, that they do split and get removed, that drawings settle, and that the number of dots follows the shading.
-- That a free dot outside a new mask is brought in and not lost.
-- Sizes, and that no call panics. Indexes and arithmetic are checked at run time, as is the place of each dot that a split makes.
+- That dots move to their centers, that they do split and get removed, that drawings settle and stay settled, and that the number of dots follows the shading.
+- That a free dot outside a new mask lands in the mask's *nearest* cell.
+- That settling on the same picture again changes nothing, on small random drawings and on larger ones that ran out of patience.
+- That a change at one end leaves the dots at the other, on flat gray, a ramp and a dot map.
+- That a dot's area is in proportion to its share, and that a radius which is accepted gives only finite sizes.
+- That no call panics. Indexes and arithmetic are checked at run time, as is the place of each dot that a split makes.
