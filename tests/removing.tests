@@ -45,3 +45,22 @@ test "a pin stays with no share at all, and can still be seen" {
   expect drawing.dots.map(dot => dot.point) == [pin.point, pin.point]
   expect drawing.dots.all(dot => dot.share == 0 and dot.radius > 0.0)
 }
+
+// Puts a dot on each cell of two rows of two. The first cell is as near to the dot on its right as
+// to the one below it, which is further left and so wins the tie.
+fn square_of(densities: [Int; 4]) -> Drawing {
+  Drawing.new(
+    Picture.unmasked(2, 2, densities),
+    Settings.new(10, upper: 13),
+    List.filled_by(4, cell => Dot { point: Point.of_cell(cell % 2, cell / 2) }),
+  )
+}
+
+test "a starved dot is spared if the neighbor that wins a tie has no room" {
+  var drawing = square_of([3, 8, 11, 10])
+  expect drawing.step() == [:stayed, :stayed, :stayed, :stayed]
+}
+
+test "a starved dot goes if the neighbor that wins a tie has room" {
+  expect settled_shares(square_of([3, 11, 8, 10])) == [11, 11, 10]
+}
