@@ -22,6 +22,7 @@
 - A free dot that's given outside the mask, or left there by a new picture, is moved to that cell. If the mask is empty, all free dots go, as each holds 0.
 - An overloaded dot splits into as many dots as its share is worth, and at least two. One that's worth less than two waits a round if a neighbor splits or is removed.
 - A starved dot waits in the same way. It's spared if its share would overload a neighbor, or if it's the heaviest dot. A free dot that holds nothing always goes.
+- A dot's neighbors are those whose cells share an edge with its own. A removal is judged by itself, by handing each cell to the nearest neighbor where it stands. So a dot can still be overloaded by two removals at once, or on a coarse grid by one that isn't its neighbor, and then it splits.
 - In a settled drawing, a dot is above the upper limit only if all its share is in one cell.
 - A pin is never drawn smaller than a dot that holds the lower limit, so it shows on blank paper.
 - The limits must satisfy 1 <= lower <= amount <= upper. A negative density inside the mask is refused.

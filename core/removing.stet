@@ -21,8 +21,11 @@ pub fn can_be_absorbed(
       density = picture.weight(Span { row: span.row, start: column, end: column + 1 })
       if density == 0 { continue }
 
+      // A tie goes to the leftmost and then the topmost, as it will when the cells are shared out.
       cell = Point.of_cell(column, span.row)
-      heir = heirs.find_min_by(heir => squared_distance(heir.point, cell)) else return false
+      heir = heirs.find_min_by(
+        heir => (squared_distance(heir.point, cell), heir.point.x, heir.point.y)
+      ) else return false
       shares[heir] += density
       if shares[heir] > settings.upper { return false }
     }
