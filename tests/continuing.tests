@@ -68,3 +68,11 @@ test "JSON needs only a dot's position, which has to be on some grid" {
   expect json.decode<Dot>(`{"point":{"x":1.25,"y":7}}`) == Dot { point: Point { x: 1.25, y: 7 } }
   expect json.try_decode<Dot>(`{"point":{"x":-1,"y":7}}`) is none
 }
+
+test "a tall strip's mask can be emptied, within a test's limit on steps" {
+  (count, blank) = (50_000, List.filled(50_000, 0))
+  dots = List.filled_by(count, row => Dot { point: Point.of_cell(0, row) })
+  var drawing = Drawing.new(Picture.unmasked(1, count, blank), Settings.new(1), dots)
+  drawing.set_picture(Picture.new(1, count, blank, List.filled(count, false)))
+  expect drawing.dots.is_empty()
+}
