@@ -14,6 +14,8 @@ pub type Picture {
   running: List<Int>,
   // For each row, the columns in which a stretch of the mask starts or ends.
   edges: List<List<Int>>,
+  // The rows that have some of the mask, from the top down.
+  open_rows: List<Int>,
 }
   claim @running.size == @width * @height + 1
     and @running[0] == 0
@@ -26,6 +28,8 @@ pub type Picture {
   claim every row, columns in @edges {
     columns.size > 0 or every column in 0..@width { not @mask[row * @width + column] }
   }
+  claim every row in @open_rows { 0 <= row < @height and not @edges[row].is_empty() }
+  claim every row, columns in @edges { columns.is_empty() or @open_rows.has(row) }
 
 // The cells of one row, from column start up to but not including end.
 pub data Span { row: Int, start: Int, end: Int }
@@ -93,7 +97,12 @@ pub fn Picture.new(width: Int, height: Int, densities: [Int], mask: [Bool]) -> P
   }
 
   edges = List.filled_by(height, row => find_edges(mask[row * width..(row + 1) * width]))
-  Picture { width, height, mask, running, edges }
+  var open_rows = List<Int>()
+  for row, columns in edges {
+    if not columns.is_empty() { open_rows.push(row) }
+  }
+
+  Picture { width, height, mask, running, edges, open_rows }
 }
 
 // The density inside the mask, among the first count cells.
@@ -213,16 +222,18 @@ pub fn Picture.nearest_inside(self, point: Point) -> Point? {
   if @contains(point) { return point }
 
   var best: Point? = none
-  home = min(point.row(), @height - 1)
-  for row in reverse 0..home + 1 {
-    if is_out_of_reach(row, point, best) { break }
+  below = @open_rows.partition_point(row => row <= point.row())
+  for at, row in reverse @open_rows[..below] {
+    invariant best is not none or at == below
+
+    if @is_out_of_reach(row, point, best) { break }
     best = nearer(point, best, @nearest_in_row(point, row))
   }
 
-  for row in home + 1..@height {
-    invariant best is not none or every done in 0..row { @edges[done].is_empty() }
+  for at, row in @open_rows[below..] {
+    invariant best is not none or below + at == 0
 
-    if is_out_of_reach(row, point, best) { break }
+    if @is_out_of_reach(row, point, best) { break }
     best = nearer(point, best, @nearest_in_row(point, row))
   }
 
@@ -247,9 +258,11 @@ fn Picture.nearest_in_row(self, point: Point, row: Int) -> Point? {
   nearer(point, left, right)
 }
 
-fn is_out_of_reach(row: Int, point: Point, best: Point?) -> Bool {
+// Says that no cell of the row can be nearer than the best so far.
+fn Picture.is_out_of_reach(self, row: Int, point: Point, best: Point?) -> Bool {
+  across = max(point.x.units - middle(@width - 1), 0)
   down = middle(row) - point.y.units
-  best is some(found) and squared_distance(point, found) <= down * down
+  best is some(found) and squared_distance(point, found) <= across * across + down * down
 }
 
 fn nearer(point: Point, first: Point?, second: Point?) -> Point? {
