@@ -64,16 +64,3 @@ test "a starved dot is spared if the neighbor that wins a tie has no room" {
 test "a starved dot goes if the neighbor that wins a tie has room" {
   expect settled_shares(square_of([3, 11, 8, 10])) == [11, 11, 10]
 }
-
-test "the last free dot goes from a faded panel with thousands of pins, within the limit on steps" {
-  side = 2400
-  var dots: List<Dot> = [Dot { point: Point.of_cell(side / 2, side / 2) }]
-  for at in 0..side {
-    dots.append([0, side - 1].map(row => Dot.pinned(Point.of_cell(at, row))))
-  }
-
-  // The first pin is the heaviest dot.
-  densities = List.filled_by(side * side, cell => if cell == 0 { 5_000_000 } else { 1 })
-  var drawing = Drawing.new(Picture.unmasked(side, side, densities), Settings.new(10_000_000), dots)
-  expect drawing.step()[0] is :removed
-}

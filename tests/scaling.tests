@@ -1,7 +1,8 @@
 // Checks that work grows with the cells plus the dots, and not with the two multiplied. The inputs
 // are large enough that a product runs past a test's limit on steps, on any machine.
 
-import stipple { Dot, Drawing, Picture, Point, Settings }
+import math { tau }
+import stipple { Dot, Drawing, Fate, Picture, Point, Settings }
 
 const length = 100_000
 
@@ -40,4 +41,47 @@ test "dots come in from far off the grid, whichever way a strip lies" {
   size = if before == after { 1 } else { length }
   expect places_after(before, after.picture(List.filled(size, true)))
     == List.filled(length, Point.of_cell(0, 0))
+}
+
+const side = 2400
+
+type Border = rows | columns | ring
+
+fn Border.points(self) -> List<Point> {
+  List.filled_by(2 * side, index => {
+    (along, edge) = (index / 2, index % 2 * (side - 1))
+    angle = tau * F64(index) / F64(2 * side)
+    match self {
+      :rows => Point.of_cell(along, edge)
+      :columns => Point.of_cell(edge, along)
+      :ring => Point.of_cell(stretched(angle.cos()), stretched(angle.sin()))
+    }
+  })
+}
+
+// Takes -1 to the first cell of a side, and 1 to the last.
+fn stretched(place: F64) -> Int { ((place + 1.0) * F64(side / 2)).to_int_clamped(0, side - 1) }
+
+// Returns what becomes of a free dot in the middle of a faint panel that has pins around it. Each
+// pin in the lower part has a cell of this density.
+fn fate_in_middle(border: Border, settings: Settings, density: Int) -> Fate {
+  pins = border.points().map(point => Dot.pinned(point))
+  var densities = List.filled(side * side, 1)
+  for pin in pins {
+    if pin.point.row() > side * 5 / 8 {
+      densities[pin.point.row() * side + pin.point.column()] = density
+    }
+  }
+
+  middle = Dot { point: Point.of_cell(side / 2, side / 2) }
+  var drawing = Drawing.new(Picture.unmasked(side, side, densities), settings, pins + [middle])
+  drawing.step()[pins.size]
+}
+
+test "a dot with a million cells and thousands of neighbors is removed, spared or split" {
+  border = each(Border.all)
+  roomy = Settings.new(10_000_000)
+  expect fate_in_middle(border, roomy, roomy.amount) is :removed
+  expect fate_in_middle(border, roomy, roomy.upper) is :stayed
+  expect fate_in_middle(border, Settings.new(100_000), 1) is :split(_)
 }
