@@ -34,9 +34,12 @@ pub fn can_be_absorbed(
 // go from left to right, and win their stretches of a row in that order. So the one that wins the
 // middle cell divides the others between the two halves.
 fn hand_over(picture: Picture, span: Span, edit heirs: [Heir]) -> Bool {
-  if picture.weight(span) == 0 { return true }
+  require span.start <= span.end
+  decreases span.end - span.start
 
-  column = (span.start + span.end) / 2
+  if span.start == span.end or picture.weight(span) == 0 { return true }
+
+  column = span.start + (span.end - span.start) / 2
   cell = Point.of_cell(column, span.row)
   at = heirs.find_min_by(heir => squared_distance(heir.point, cell)) else return false
   density = picture.weight(Span { ..span, start: column, end: column + 1 })
