@@ -1,11 +1,13 @@
 # Notes
 
 ## Open questions
-- **Must every dot end up within the limits?** SPEC.md only says when a dot *may* split or be removed, and some pictures have no such drawing: a cell is never divided, and the last dot has to hold the total however small it is. So the total wins, and a dot can stay outside the limits.
+- **Must every dot end up within the limits?** SPEC.md only says when a dot *may* split or be removed, and some pictures have no such drawing: a cell is never divided, and the last dot has to hold the total however small it is. So the total wins, and a dot can stay outside the limits. Narrow limits make that common: on a smooth ramp, limits of 10% either way left 28% of the dots below the lower one, and limits of 5% left 80% there, with 12% more dots than the picture is worth.
 - **May a pinned dot split?** Taken as yes: it stays where it is, and new dots appear around it. Otherwise a drawing that starts from one pin could never grow.
 - **What if a pin is outside the mask?** It can neither stay, move nor go, so the call is refused and nothing changes.
 - **What is a dot's size?** Taken as a radius, with the dot's area in proportion to its share.
-- **Should saved dots remember that they ran out of patience?** Taken as no: `Drawing.new` knows neither the picture nor the settings that they had, so it gives every dot its full patience, and restless ones set off again. Only `set_picture` keeps them still.
+- **Should saved dots remember that they ran out of patience?** Taken as no: `Drawing.new` knows neither the picture nor the settings that they had, so it gives every dot its full patience, and restless ones set off again. Only `set_picture` keeps them still. On a dot map of 20,000 dots, settling the saved dots on the same picture moved a fifth of them. Adding a pin also goes through `Drawing.new`. To stop that, a saved drawing would have to hold its picture and each dot's patience.
+- **Should `set_picture` restart the count of rounds, even for the same picture?** Taken as yes. So a caller who sets a picture for every frame, and runs fewer rounds than `patience` in between, never sees a restless drawing such as a dot map come to rest. The alternative is a count for each dot, restarted only near a change.
+- **Should a pin replace a free dot that's in the very same place?** Taken as no. If the free dot comes first it wins every tie, so both can stay, and the pin holds nothing. On a panel that's the same hole twice.
 
 ## Rules that must always hold
 1. My dots' shares add up to exactly the total density inside the mask.

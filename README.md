@@ -43,7 +43,7 @@ demo/main.stet draws a shaded ball, moves the light, and prints both drawings:
 | `radius` | 1.0 | The radius, in cells, of a dot that holds exactly `amount`. A dot's area is in proportion to its share. |
 | `lower`, `upper` | `amount` less or plus a third | The limits on a share. The narrower they are, the more dots end up below `lower`. |
 | `tolerance` | 0.02 | How far a dot may rest from its center, as a fraction of its share's width. It's up to 21 times that at a hard edge in the picture. |
-| `patience` | 100 | The rounds that a picture gets. After those, dots only split, or go if they're empty, so that the drawing comes to rest. |
+| `patience` | 100 | The rounds that a picture gets, counted from the last `set_picture`. After those, dots only split, or go if they're empty, so that the drawing comes to rest. |
 
 Positions are exact decimals with two places, measured in cells, so the middle of the first cell is (0.5, 0.5). A side can have up to 10 million cells, and the total has to fit in an Int.
 
@@ -51,7 +51,9 @@ Positions are exact decimals with two places, measured in cells, so the middle o
 
 **A new picture stirs the dots around what has changed.** The same picture again changes nothing in a settled drawing. Otherwise movement spreads out from the change and usually fades within a few dots, though narrow limits can carry it much further. If the drawing had run out of patience, only the dots whose cells changed and their neighbors get more. `Drawing.new` gives all its dots full patience, so settling saved dots again can move them anywhere that they were still restless.
 
-With 100,000 dots on 12 million cells, a round takes about 0.1 seconds on one core. Most pictures settle in 30 to 100 rounds.
+**To pin a dot that's already there,** set its `is_pinned` in the list that you give to `Drawing.new`. If you add a pin on top of it, you may keep both.
+
+With 100,000 dots on 12 million cells, a round takes about 0.1 seconds on one core. Rows cost more than columns, so a very thin strip is faster on its side. Most pictures settle in 30 to 100 rounds, though dot maps and thin lines often use up their patience.
 
 ## What's proved
 These hold for every drawing, from the moment it's made and after each call that returns:
@@ -66,6 +68,7 @@ These hold for every drawing, from the moment it's made and after each call that
 
 These are only tested:
 - That dots move to their centers, that they do split and get removed, that drawings settle and stay settled, and that the number of dots follows the shading.
+- That a starved dot goes just when its neighbors have room for its share, unless it's the heaviest or is waiting for one of them.
 - That a free dot outside a new mask lands in the mask's *nearest* cell.
 - That settling on the same picture again changes nothing, on small random drawings and on larger ones that ran out of patience.
 - That a change at one end leaves the dots at the other, on flat gray, a ramp and a dot map.
