@@ -15,5 +15,12 @@ pub spec fn same_places(a: [Dot], b: [Dot]) -> Bool {
   }
 }
 
+// Says that any two dots in the very same place are both pins.
+pub spec fn only_pins_coincide(dots: [Dot]) -> Bool {
+  every at, dot in dots {
+    every other_at, other in dots { dot.is_pinned or other_at == at or other.point != dot.point }
+  }
+}
+
 // Where the pinned dots are, in order.
 pub spec fn pins(dots: [Dot]) -> [Point] { dots.filter(dot => dot.is_pinned).map(dot => dot.point) }

@@ -1,6 +1,6 @@
 // A picture, and the dots that share it out.
 
-import ./dot { Dot, pins, same_places }
+import ./dot { Dot, only_pins_coincide, pins, same_places }
 import ./fate { Fate, inherited, is_lawful, lawful_outcome, outcome, successors }
 import ./nearest { Run }
 import ./picture { Picture }
@@ -126,6 +126,7 @@ pub fn Drawing.step(edit self) -> List<Fate> {
   claim result.size == old @dots.size
   claim every index, dot in old @dots { is_lawful(@picture, @settings, dot, result[index]) }
   claim same_places(@dots, outcome(old @dots, result, result.size))
+  claim if result.all(fate => fate is :stayed) { only_pins_coincide(@dots) }
   claim @rounds == old @rounds + 1
   claim identical(@picture, old @picture) and identical(@settings, old @settings)
 
@@ -152,6 +153,7 @@ pub fn Drawing.settle(edit self, max_rounds: Size = 500) -> Bool {
     is_still(old self, done) == (result and old @rounds + done + 1 == @rounds)
   }
 
+  claim if result { only_pins_coincide(@dots) }
   claim identical(@picture, old @picture) and identical(@settings, old @settings)
 
   for done in 0..max_rounds {

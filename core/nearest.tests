@@ -1,5 +1,6 @@
 import random
 import /tests/plain
+import ./dot { Dot }
 import ./point { Cells, max_side }
 
 fn owners(width: Int, height: Int, points: [Point]) -> List<Int> {
@@ -14,7 +15,8 @@ fn owners(width: Int, height: Int, points: [Point]) -> List<Int> {
 }
 
 fn plain_owners(width: Int, height: Int, points: [Point]) -> List<Int> {
-  List.filled_by(width * height, cell => plain.nearest_dot(points, cell % width, cell / width))
+  dots = points.map(point => Dot { point })
+  List.filled_by(width * height, cell => plain.nearest_dot(dots, cell % width, cell / width))
 }
 
 test "a tie goes to the leftmost dot, then the topmost, then the first" {
@@ -61,10 +63,11 @@ test "every cell goes to its nearest dot among tight clusters" (seed: u32) {
 
 test "distances are exact across the widest grid" {
   points = [Point { x: 0, y: 0 }, Point { x: 5_000_000, y: 1.99 }, Point { x: 9_999_999.99, y: 0 }]
+  dots = points.map(point => Dot { point })
   runs = assign(max_side, 2, points)
   expect runs.size == 6
   for run in runs {
-    expect plain.nearest_dot(points, run.span.start, run.span.row) == run.dot
-    expect plain.nearest_dot(points, run.span.end - 1, run.span.row) == run.dot
+    expect plain.nearest_dot(dots, run.span.start, run.span.row) == run.dot
+    expect plain.nearest_dot(dots, run.span.end - 1, run.span.row) == run.dot
   }
 }

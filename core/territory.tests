@@ -1,5 +1,6 @@
 import random
 import /tests/plain
+import ./dot { Dot }
 import ./nearest
 import ./point { Cells, Point }
 
@@ -11,12 +12,13 @@ test "dots are neighbors when their cells share an edge" (seed: u32) {
     y: Cells.units(rng.below(height * 100)),
   })
 
+  dots = points.map(point => Dot { point })
   var expected = List.filled(points.size, Set<Int>())
   for row in 0..height {
     for column in 0..width {
-      owner = plain.nearest_dot(points, column, row)
+      owner = plain.nearest_dot(dots, column, row)
       for (x, y) in [(column - 1, row), (column + 1, row), (column, row - 1), (column, row + 1)] {
-        other = plain.nearest_dot(points, x, y)
+        other = plain.nearest_dot(dots, x, y)
         if 0 <= x < width and 0 <= y < height and other != owner { expected[owner].add(other) }
       }
     }

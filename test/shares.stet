@@ -27,7 +27,7 @@ fn plain_shares(width: Int, densities: [Int], mask: [Bool], dots: [Dot]) -> List
     (x, y) = (100 * (cell % width) + 50, 100 * (cell / width) + 50)
     nearest = dots.find_min_by(dot => {
       (across, down) = (dot.point.x.units - x, dot.point.y.units - y)
-      (across * across + down * down, across, down)
+      (across * across + down * down, across, down, not dot.is_pinned)
     }) else panic("there is a dot")
 
     shares[nearest] += density

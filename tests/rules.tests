@@ -66,10 +66,10 @@ test "every drawing settles, and only a single cell can then be over the limit" 
   expect drawing.settle()
   scene.expect_shared_out(drawing)
 
-  points = drawing.dots.map(dot => dot.point)
   for cell, density in scene.densities {
     if not scene.mask[cell] or density == 0 { continue }
-    share = drawing.dots[plain.nearest_dot(points, cell % scene.width, cell / scene.width)].share
+    owner = plain.nearest_dot(drawing.dots, cell % scene.width, cell / scene.width)
+    share = drawing.dots[owner].share
     expect share <= drawing.settings.upper or share == density
   }
 }
@@ -93,12 +93,11 @@ test "with no tolerance, free dots come to rest at the centers of their shares" 
   var drawing = Drawing.new(scene.picture(), settings, scene.random_dots(edit rng))
   expect drawing.settle()
 
-  points = drawing.dots.map(dot => dot.point)
-  var moments = List.filled(points.size, (0.0, 0.0))
+  var moments = List.filled(drawing.dots.size, (0.0, 0.0))
   for cell, density in scene.densities {
     if not scene.mask[cell] or density == 0 { continue }
     (column, row) = (cell % scene.width, cell / scene.width)
-    edit moment = moments[plain.nearest_dot(points, column, row)]
+    edit moment = moments[plain.nearest_dot(drawing.dots, column, row)]
     moment.0 += F64(density) * F64(100 * column + 50)
     moment.1 += F64(density) * F64(100 * row + 50)
   }

@@ -78,14 +78,13 @@ pub fn pins(dots: [Dot]) -> List<Point> { dots.filter(dot => dot.is_pinned).map(
 // Expects that the dots are inside the mask, and that each holds the cells that are nearest to it
 // and has a size to match.
 pub fn Scene.expect_shared_out(self, drawing: Drawing) {
-  points = drawing.dots.map(dot => dot.point)
-  expect points.all(point => @covers(point))
+  expect drawing.dots.all(dot => @covers(dot.point))
 
-  var shares = List.filled(points.size, 0)
+  var shares = List.filled(drawing.dots.size, 0)
   for cell, density in @densities {
     if not @mask[cell] or density == 0 { continue }
-    expect not points.is_empty()
-    shares[plain.nearest_dot(points, cell % @width, cell / @width)] += density
+    expect not drawing.dots.is_empty()
+    shares[plain.nearest_dot(drawing.dots, cell % @width, cell / @width)] += density
   }
 
   expect drawing.dots.map(dot => dot.share) == shares

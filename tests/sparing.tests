@@ -23,12 +23,11 @@ fn neighbors_of(scene: Scene, owners: [Int], dot: Int) -> List<Int> {
 // Hands a dot's cells to the nearest of its neighbors, and says whether each has room for them.
 fn fits(scene: Scene, drawing: Drawing, owners: [Int], dot: Int) -> Bool {
   heirs = neighbors_of(scene, owners, dot).map(neighbor => drawing.dots[neighbor])
-  points = heirs.map(heir => heir.point)
   var gains = List.filled(heirs.size, 0)
   for cell, density in scene.densities {
     if owners[cell] != dot or not scene.mask[cell] or density == 0 { continue }
     if heirs.is_empty() { return false }
-    gains[plain.nearest_dot(points, cell % scene.width, cell / scene.width)] += density
+    gains[plain.nearest_dot(heirs, cell % scene.width, cell / scene.width)] += density
   }
 
   every at, gain in gains {
@@ -40,9 +39,8 @@ fn expect_right_removals(scene: Scene, edit drawing: Drawing) {
   if drawing.dots.is_empty() { return }
 
   before = copy drawing
-  points = before.dots.map(dot => dot.point)
   owners = List.filled_by(scene.mask.size, cell => {
-    plain.nearest_dot(points, cell % scene.width, cell / scene.width)
+    plain.nearest_dot(before.dots, cell % scene.width, cell / scene.width)
   })
 
   fates = drawing.step()
