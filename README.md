@@ -51,23 +51,25 @@ Positions are exact decimals with two places, measured in cells, so the middle o
 
 **A new picture stirs the dots around what has changed.** The same picture again changes nothing in a settled drawing. Otherwise movement spreads out from the change and usually fades within a few dots, though narrow limits can carry it much further. If the drawing had run out of patience, only the dots whose cells changed and their neighbors get more. `Drawing.new` gives all its dots full patience, so settling saved dots again can move them anywhere that they were still restless.
 
-**To pin a dot that's already there,** set its `is_pinned` in the list that you give to `Drawing.new`. If you add a pin on top of it, you may keep both.
+**To pin a dot that's already there,** set its `is_pinned` in the list that you give to `Drawing.new`, or add a pin in the very same place. The pin takes its cells, and the free dot goes in the next round. Two pins in one place both stay.
 
 With 100,000 dots on 12 million cells, a round takes about 0.1 seconds on one core. Rows cost more than columns, so a very thin strip is faster on its side. Most pictures settle in 30 to 100 rounds, though dot maps and thin lines often use up their patience.
 
 ## What's proved
 These hold for every drawing, from the moment it's made and after each call that returns:
 - The shares add up to exactly the total of the densities that you gave inside the mask.
-- Each dot's share is the sum of those densities over the cells whose middles are nearest to it, so it's never negative. A tie goes to the leftmost dot, then the topmost, then the first.
+- Each dot's share is the sum of those densities over the cells whose middles are nearest to it, so it's never negative. A tie goes to the leftmost dot and then the topmost. Among dots in the very same place, the cells go to the first pin, or to the first dot if none is pinned.
 - Every dot is in a cell of the mask.
 - The pinned dots are the ones that you gave, where you put them. A start or a new picture is refused just when a pin is outside its mask, and a refused picture changes nothing.
 - A start or a new picture keeps all the dots, in order, unless its mask is empty. It moves only those that are outside the mask. It adds one only if there were none and the picture isn't blank.
 - In a round, a dot splits only if its share is above `upper`, and is removed only if its share is below `lower`. The new dots are exactly those that `step` reports.
+- A free dot that holds nothing goes in the next round, with or without patience.
+- After a round in which every dot stays, and so whenever `settle` returns true, no free dot is in the same place as another dot.
 - `settle` does just what repeated calls of `step` would. It returns true at the first round in which every dot stays, and false only after `max_rounds` rounds without one.
 - A dot's size is always worked out from the share that it has now. The formula itself is only tested.
 
 These are only tested:
-- That dots move to their centers, that they do split and get removed, that drawings settle and stay settled, and that the number of dots follows the shading.
+- That dots move to their centers, that they do split, that drawings settle and stay settled, and that the number of dots follows the shading.
 - That a starved dot goes just when its neighbors have room for its share, unless it's the heaviest or is waiting for one of them.
 - That a free dot outside a new mask lands in the mask's *nearest* cell.
 - That settling on the same picture again changes nothing, on small random drawings and on larger ones that ran out of patience.

@@ -7,7 +7,7 @@ import ./picture { Picture }
 import ./point { Point }
 import ./round
 import ./settings { Settings }
-import ./share { due, due_along, is_shared_out }
+import ./share { apart_unless_empty, due, due_along, due_by_places, is_shared_out }
 import ./territory { survey }
 
 pub type Drawing {
@@ -126,12 +126,17 @@ pub fn Drawing.step(edit self) -> List<Fate> {
   claim result.size == old @dots.size
   claim every index, dot in old @dots { is_lawful(@picture, @settings, dot, result[index]) }
   claim same_places(@dots, outcome(old @dots, result, result.size))
+  claim every index, dot in old @dots {
+    if dot.share == 0 and not dot.is_pinned { result[index] is :removed }
+  }
+
   claim if result.all(fate => fate is :stayed) { only_pins_coincide(@dots) }
   claim @rounds == old @rounds + 1
   claim identical(@picture, old @picture) and identical(@settings, old @settings)
 
   if @rounds >= @settings.patience { @is_winding_down = List.filled(@dots.size, true) }
   fates = round.plan(@picture, @settings, @dots, @runs, @is_winding_down)
+  proof apart_unless_empty(@picture, @dots)
   proof lawful_outcome(@picture, @settings, @dots, fates, fates.size)
   @rounds += 1
   @is_winding_down = inherited(@is_winding_down, @dots, fates)
@@ -219,20 +224,19 @@ fn share_out(picture: Picture, settings: Settings, edit dots: List<Dot>) -> List
 
   if dots.is_empty() { return [] }
 
-  points = dots.map(dot => dot.point)
-  runs = nearest.assign(picture.width, picture.height, points)
+  runs = nearest.assign(picture.width, picture.height, dots)
   var shares = List.filled(dots.size, 0)
   for at, run in runs {
     invariant shares.sum() == picture.weight_before(nearest.reach(runs, picture.width, at))
     invariant every dot, share in shares {
-      share == due(picture, points, dot, nearest.reach(runs, picture.width, at))
+      share == due(picture, dots, dot, nearest.reach(runs, picture.width, at))
     }
 
     shares[run.dot] += picture.weight(run.span)
     prove every dot, share in shares {
-      share == due(picture, points, dot, nearest.reach(runs, picture.width, at + 1))
+      share == due(picture, dots, dot, nearest.reach(runs, picture.width, at + 1))
     } by {
-      due_along(picture, points, run, dot)
+      due_along(picture, dots, run, dot)
     }
   }
 
@@ -241,6 +245,10 @@ fn share_out(picture: Picture, settings: Settings, edit dots: List<Dot>) -> List
     dot.radius = settings.radius_for(dot.share, dot.is_pinned)
   }
 
-  prove dots.map(dot => dot.point) == points
+  spec cell_count = picture.width * picture.height
+  prove every index, dot in dots { dot.share == due(picture, dots, index, cell_count) } by {
+    due_by_places(picture, dots, old dots, index, cell_count)
+  }
+
   runs
 }

@@ -1,6 +1,6 @@
 // What a round does to each dot.
 
-import ./dot { Dot, pins }
+import ./dot { Dot, pins, same_places }
 import ./picture { Picture }
 import ./point { Point }
 import ./settings { Settings }
@@ -77,7 +77,7 @@ spec fn heirs(dot: Dot, fate: Fate) -> [Dot] {
 }
 
 // Lawful fates keep the dots inside the mask and the pins in place, and only a removal leaves
-// nothing.
+// nothing. If all the dots stay, they're as they were.
 pub proof fn lawful_outcome(
   picture: Picture,
   settings: Settings,
@@ -94,6 +94,10 @@ pub proof fn lawful_outcome(
   claim pins(outcome(dots, fates, count)) == pins(dots[..count])
   claim if outcome(dots, fates, count).size == 0 {
     every at in 0..count { fates[at] is :removed }
+  }
+
+  claim if fates.all(fate => fate is :stayed) {
+    same_places(outcome(dots, fates, count), dots[..count])
   }
 
   if count > 0 { lawful_outcome(picture, settings, dots, fates, count - 1) }

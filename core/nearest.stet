@@ -6,8 +6,9 @@
 
 part nearest_proof
 
+import ./dot { Dot }
 import ./picture { Side, Span }
-import ./point { Point, middle, units_per_cell }
+import ./point { middle, units_per_cell }
 
 // A span, and the index of the dot that's nearest to all its cells.
 pub data Run { dot: Int, span: Span }
@@ -20,18 +21,17 @@ type Offset = Int where 0 <= it < 1_000_000_000
 type Rival { site: Int, x: Offset, gap: Int }
 
 // Returns runs that cover the grid, row by row and from left to right. A tie goes to the leftmost
-// dot, then to the topmost, and then to the first.
-pub fn assign(width: Side, height: Side, points: [Point]) -> List<Run> {
-  require not points.is_empty()
-  proved require every point in points { point.row() < height }
+// dot and then to the topmost. Among dots in one place, it goes to the first pin, or to the first
+// dot if none is pinned.
+pub fn assign(width: Side, height: Side, dots: [Dot]) -> List<Run> {
+  require not dots.is_empty()
+  proved require every dot in dots { dot.point.row() < height }
   claim covers(result, width, width * height)
   claim every run in result {
-    every column in run.span.start..run.span.end {
-      is_nearest(points, run.dot, column, run.span.row)
-    }
+    every column in run.span.start..run.span.end { is_nearest(dots, run.dot, column, run.span.row) }
   }
 
-  sites = sites_from_left(points)
+  sites = sites_from_left(dots)
   first_rows = first_rows_reached(sites, height)
   arrivals = group_by_row(first_rows, height)
   var runs = List<Run>(), active = List<Int>(), winners = List<Rival>()
@@ -63,26 +63,24 @@ pub fn assign(width: Side, height: Side, points: [Point]) -> List<Run> {
   }
 
   prove every run in runs {
-    every column in run.span.start..run.span.end {
-      is_nearest(points, run.dot, column, run.span.row)
-    }
+    every column in run.span.start..run.span.end { is_nearest(dots, run.dot, column, run.span.row) }
   } by {
-    owner_is_nearest(sites, points, column, run.span.row)
+    owner_is_nearest(sites, dots, column, run.span.row)
   }
 
   runs
 }
 
 // Says that no other dot is nearer to the middle of the cell, or wins a tie with this one.
-pub spec fn is_nearest(points: [Point], dot: Int, column: Int, row: Int) -> Bool {
-  0 <= dot < points.size and every other, point in points {
-    rank(points[dot], dot, column, row) <= rank(point, other, column, row)
+pub spec fn is_nearest(dots: [Dot], dot: Int, column: Int, row: Int) -> Bool {
+  0 <= dot < dots.size and every index, other in dots {
+    rank(dots[dot], dot, column, row) <= rank(other, index, column, row)
   }
 }
 
-spec fn rank(point: Point, dot: Int, column: Int, row: Int) -> (Int, Int, Int, Int) {
-  (across, down) = (point.x.units - (100 * column + 50), point.y.units - (100 * row + 50))
-  (across * across + down * down, across, down, dot)
+spec fn rank(dot: Dot, index: Int, column: Int, row: Int) -> (Int, Int, Int, Int, Int) {
+  (across, down) = (dot.point.x.units - (100 * column + 50), dot.point.y.units - (100 * row + 50))
+  (across * across + down * down, across, down, if dot.is_pinned { 0 } else { 1 }, index)
 }
 
 // Says that the runs follow each other without a gap or an overlap, from cell 0 up to cell_count.
@@ -99,14 +97,17 @@ pub spec fn reach(runs: [Run], width: Int, count: Int) -> Int {
   if runs.get(count - 1) is some(run) { run.span.row * width + run.span.end } else { 0 }
 }
 
-fn sites_from_left(points: [Point]) -> List<Site> {
-  claim is_from_left(result) and stand_for(result, points)
+// Returns one site for each place, which stands for the dot that gets the cells there.
+fn sites_from_left(dots: [Dot]) -> List<Site> {
+  claim is_from_left(result) and stand_for(result, dots)
 
-  var sites = List.filled_by(points.size, dot => {
-    Site { x: points[dot].x.units, y: points[dot].y.units, dot }
+  var sites = List.filled_by(dots.size, dot => {
+    Site { x: dots[dot].point.x.units, y: dots[dot].point.y.units, dot }
   })
 
-  sites.sort_by_int(site => site.x * 1_000_000_000 + site.y)
+  sites.sort_by_int(
+    site => (site.x * 1_000_000_000 + site.y) * 2 + Int(not dots[site.dot].is_pinned)
+  )
   sites.dedup_by(site => (site.x, site.y))
   sites
 }

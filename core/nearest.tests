@@ -1,11 +1,12 @@
 import random
 import /tests/plain
-import ./dot { Dot }
-import ./point { Cells, max_side }
+import ./point { Cells, Point, max_side }
 
-fn owners(width: Int, height: Int, points: [Point]) -> List<Int> {
+fn free(points: [Point]) -> List<Dot> { points.map(point => Dot { point }) }
+
+fn owners(width: Int, height: Int, dots: [Dot]) -> List<Int> {
   var found = List<Int>()
-  for run in assign(width, height, points) {
+  for run in assign(width, height, dots) {
     expect run.span.start < run.span.end <= width
     expect run.span.row * width + run.span.start == found.size
     found.grow_by(run.span.end - run.span.start, run.dot)
@@ -14,15 +15,24 @@ fn owners(width: Int, height: Int, points: [Point]) -> List<Int> {
   found
 }
 
-fn plain_owners(width: Int, height: Int, points: [Point]) -> List<Int> {
-  dots = points.map(point => Dot { point })
+fn plain_owners(width: Int, height: Int, dots: [Dot]) -> List<Int> {
   List.filled_by(width * height, cell => plain.nearest_dot(dots, cell % width, cell / width))
 }
 
 test "a tie goes to the leftmost dot, then the topmost, then the first" {
-  expect owners(3, 1, [Point.of_cell(2, 0), Point.of_cell(0, 0)]) == [1, 1, 0]
-  expect owners(1, 3, [Point.of_cell(0, 2), Point.of_cell(0, 0)]) == [1, 1, 0]
-  expect owners(2, 1, [Point.of_cell(1, 0), Point.of_cell(1, 0)]) == [0, 0]
+  expect owners(3, 1, free([Point.of_cell(2, 0), Point.of_cell(0, 0)])) == [1, 1, 0]
+  expect owners(1, 3, free([Point.of_cell(0, 2), Point.of_cell(0, 0)])) == [1, 1, 0]
+  expect owners(2, 1, free([Point.of_cell(1, 0), Point.of_cell(1, 0)])) == [0, 0]
+}
+
+test "a pin wins a tie with a free dot only if they're in the very same place" {
+  point = Point { x: 0.5, y: 0.5 }
+  expect owners(1, 1, [Dot { point }, Dot.pinned(point), Dot.pinned(point)]) == [1]
+  (first, next) = each(
+    (Point { x: 0.49, y: 0.5 }, Point { x: 0.51, y: 0.5 }),
+    (Point { x: 0.5, y: 0.49 }, Point { x: 0.5, y: 0.51 }),
+  )
+  expect owners(1, 1, [Dot.pinned(next), Dot { point: first }]) == [1]
 }
 
 // Positions that are multiples of half a cell make many ties, and the others make thin slivers.
@@ -38,8 +48,9 @@ test "every cell goes to its nearest dot" (seed: u32) {
       y: Cells.units(step * rng.below(rows)),
     })
 
-    expect owners(width, height, points) == plain_owners(width, height, points)
-    turned = points.map(point => Point { x: point.y, y: point.x })
+    dots = points.map(point => Dot { point, is_pinned: rng.chance(0.3) })
+    expect owners(width, height, dots) == plain_owners(width, height, dots)
+    turned = dots.map(dot => Dot { ..dot, point: Point { x: dot.point.y, y: dot.point.x } })
     expect owners(height, width, turned) == plain_owners(height, width, turned)
   }
 }
@@ -58,13 +69,14 @@ test "every cell goes to its nearest dot among tight clusters" (seed: u32) {
     }))
   }
 
-  expect owners(width, height, points) == plain_owners(width, height, points)
+  dots = points.map(point => Dot { point, is_pinned: rng.chance(0.3) })
+  expect owners(width, height, dots) == plain_owners(width, height, dots)
 }
 
 test "distances are exact across the widest grid" {
   points = [Point { x: 0, y: 0 }, Point { x: 5_000_000, y: 1.99 }, Point { x: 9_999_999.99, y: 0 }]
-  dots = points.map(point => Dot { point })
-  runs = assign(max_side, 2, points)
+  dots = free(points)
+  runs = assign(max_side, 2, dots)
   expect runs.size == 6
   for run in runs {
     expect plain.nearest_dot(dots, run.span.start, run.span.row) == run.dot

@@ -227,21 +227,23 @@ proof fn takes_over_at_boundary(sites: [Site], winners: [Rival], at: Int, column
     == lead - 2 * apart * (column + 1)
 }
 
-spec fn is_at(site: Site, point: Point) -> Bool {
-  site.x == point.x.units and site.y == point.y.units
+spec fn is_at(site: Site, dot: Dot) -> Bool {
+  site.x == dot.point.x.units and site.y == dot.point.y.units
 }
 
-// Says that each site is one of the points, and that each place has its first point as a site.
-spec fn stand_for(sites: [Site], points: [Point]) -> Bool {
-  (every site in sites {
-    0 <= site.dot < points.size and is_at(site, points[site.dot])
-  })
-    and every dot, point in points {
-      any site in sites { is_at(site, point) and site.dot <= dot }
+// Says that each site is one of the dots, and that each place has a site for its first pin, or for
+// its first dot if none is pinned.
+spec fn stand_for(sites: [Site], dots: [Dot]) -> Bool {
+  (every site in sites { 0 <= site.dot < dots.size and is_at(site, dots[site.dot]) })
+    and every index, dot in dots {
+      any site in sites {
+        is_pinned = dots[site.dot].is_pinned
+        is_at(site, dot) and if is_pinned == dot.is_pinned { site.dot <= index } else { is_pinned }
+      }
     }
 }
 
-proof fn owner_is_nearest(sites: [Site], points: [Point], column: Int, row: Int) {
-  require sites.size > 0, is_from_left(sites), stand_for(sites, points)
-  claim is_nearest(points, sites[owner(sites, column, row)].dot, column, row)
+proof fn owner_is_nearest(sites: [Site], dots: [Dot], column: Int, row: Int) {
+  require sites.size > 0, is_from_left(sites), stand_for(sites, dots)
+  claim is_nearest(dots, sites[owner(sites, column, row)].dot, column, row)
 }

@@ -20,6 +20,9 @@ pub fn plan(
   claim result.size == dots.size
   claim every index, dot in dots { is_lawful(picture, settings, dot, result[index]) }
   claim if dots.any(dot => dot.share > 0) { result.any(fate => fate is not :removed) }
+  claim every index, dot in dots {
+    if dot.share == 0 and not dot.is_pinned { result[index] is :removed }
+  }
 
   is_unbalanced = List.filled_by(dots.size, index => {
     dot = dots[index]
@@ -37,8 +40,12 @@ pub fn plan(
   }
 
   heaviest = dots.find_max_by(dot => dot.share)
-  for index in worst_first(settings, dots, is_unbalanced) {
+  order = worst_first(settings, dots, is_unbalanced)
+  for done, index in order {
     invariant if heaviest is some(at) and dots[at].share > 0 { fates[at] is not :removed }
+    invariant every at in order[..done] {
+      if dots[at].share == 0 and not dots[at].is_pinned { fates[at] is :removed }
+    }
 
     if should_wait(settings, dots[index], territories[index], fates) { continue }
     if remedy(picture, settings, dots, index, territories[index]) is some(fate) {
@@ -73,7 +80,7 @@ fn remedy(
   if is_overloaded(settings, dot) {
     :split(try splitting.offspring(picture, settings, dot, territory.spans))
   } else if is_starved(settings, dot)
-      and removing.can_be_absorbed(picture, settings, dots, territory) {
+      and (dot.share == 0 or removing.can_be_absorbed(picture, settings, dots, territory)) {
     :removed
   } else {
     none
@@ -88,6 +95,11 @@ fn is_starved(settings: Settings, dot: Dot) -> Bool {
 
 // Returns the indexes of the chosen dots, starting with those furthest from the amount.
 fn worst_first(settings: Settings, dots: [Dot], is_chosen: [Bool]) -> List<Int> {
+  claim every index in result { 0 <= index < dots.size }
+  claim every index in 0..dots.size {
+    if is_chosen[index] { result.has(index) }
+  }
+
   List
     .filled_by(dots.size, index => index)
     .filter(index => is_chosen[index])

@@ -7,13 +7,14 @@ import ./point { Cells, Point }
 test "dots are neighbors when their cells share an edge" (seed: u32) {
   var rng = random.new(seed)
   (width, height) = (rng.between(1, 10), rng.between(1, 10))
-  points = List.filled_by(rng.between(1, 12), _ => Point {
-    x: Cells.units(rng.below(width * 100)),
-    y: Cells.units(rng.below(height * 100)),
+  dots = List.filled_by(rng.between(1, 12), _ => Dot {
+    point: Point {
+      x: Cells.units(rng.below(width * 100)),
+      y: Cells.units(rng.below(height * 100)),
+    },
   })
 
-  dots = points.map(point => Dot { point })
-  var expected = List.filled(points.size, Set<Int>())
+  var expected = List.filled(dots.size, Set<Int>())
   for row in 0..height {
     for column in 0..width {
       owner = plain.nearest_dot(dots, column, row)
@@ -25,6 +26,6 @@ test "dots are neighbors when their cells share an edge" (seed: u32) {
   }
 
   picture = Picture.unmasked(width, height, List.filled(width * height, 1))
-  territories = survey(picture, nearest.assign(width, height, points), points.map(_ => true))
+  territories = survey(picture, nearest.assign(width, height, dots), dots.map(_ => true))
   expect territories.map(territory => Set.of(territory.neighbors)) == expected
 }
