@@ -88,6 +88,11 @@ pub fn Drawing.set_picture(edit self, take picture: Picture) fails PinOutsideMas
   claim if succeeds { identical(@picture, old picture) } else { identical(self, old self) }
   claim if succeeds { carries_over(@picture, old @dots, @dots) }
   claim identical(@settings, old @settings)
+  claim if (old picture).is_same_as(old @picture) {
+    succeeds and identical(self, old self)
+  } else {
+    fails or @rounds == 0
+  }
 
   var next = Drawing.new(picture, @settings, from: @dots)
 

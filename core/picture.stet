@@ -159,6 +159,14 @@ internal spec fn Picture.density(self, cell: Int) -> Int {
   if 0 <= cell < @width * @height { @weight_before(cell + 1) - @weight_before(cell) } else { 0 }
 }
 
+// Says that two pictures have the same width, height and mask, and the same densities inside it.
+internal spec fn Picture.is_same_as(self, other: Picture) -> Bool {
+  @width == other.width
+    and @height == other.height
+    and (every point: Point { @contains(point) == other.contains(point) })
+    and every cell in 0..@width * @height { @density(cell) == other.density(cell) }
+}
+
 internal fn Picture.weight(self, span: Span) -> Int {
   @running[span.row * @width + span.end] - @running[span.row * @width + span.start]
 }

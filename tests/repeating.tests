@@ -1,6 +1,8 @@
 // Checks that setting the picture that a drawing already has changes nothing.
 
+import random { Rng }
 import stipple { Drawing, Picture, Settings }
+import ./scene { Scene, random_settings }
 
 fn row() -> Picture { Picture.unmasked(4, 1, [9, 5, 1, 5]) }
 
@@ -50,4 +52,52 @@ test "a preview of thousands of dots comes to rest just as settling does" {
   var alone = Drawing.new(ramp, Settings.new(600))
   expect alone.settle()
   expect preview.rounds == 101 and preview.dots == alone.dots
+}
+
+// Makes the scene's picture afresh, with other densities outside its mask.
+fn remade(take scene: Scene, edit rng: Rng) -> Picture {
+  for cell, edit density in scene.densities {
+    if not scene.mask[cell] { density = rng.between(-9, 9) }
+  }
+
+  scene.picture()
+}
+
+test "setting the same picture at any point makes no difference to what follows" (seed: u32) {
+  var rng = random.new(seed)
+  var scene = Scene.random(edit rng)
+  var alone = Drawing.new(scene.picture(), random_settings(edit rng), scene.random_dots(edit rng))
+  var preview = copy alone
+  for _ in 0..12 {
+    preview.set_picture(remade(scene, edit rng))
+    expect preview.dots == alone.dots and preview.rounds == alone.rounds
+    match rng.below(4) {
+      0 => expect preview.settle() and alone.settle()
+      1 => {
+        scene.densities[rng.below(scene.densities.size)] /= 2
+        preview.set_picture(scene.picture())
+        alone.set_picture(scene.picture())
+      }
+      else => expect preview.step() == alone.step()
+    }
+  }
+
+  expect preview.dots == alone.dots and preview.rounds == alone.rounds
+}
+
+test "any other picture restarts the count, however little it differs" {
+  (densities, mask) = ([3, 0, 0, 0], [true, true, false, false])
+  var drawing = Drawing.new(Picture.new(2, 2, densities, mask), Settings.new(10))
+  _ = drawing.step()
+  drawing.set_picture(
+    each(
+      Picture.new(2, 2, [4, 0, 0, 0], mask),
+      Picture.new(2, 2, densities, [true, false, false, false]),
+      Picture.new(2, 2, densities, [true, true, false, true]),
+      Picture.new(4, 1, densities, mask),
+      Picture.new(2, 1, [3, 0], [true, true]),
+    )
+  )
+
+  expect drawing.rounds == 0
 }
