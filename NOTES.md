@@ -6,7 +6,6 @@
 - **What if a pin is outside the mask?** It can neither stay, move nor go, so the call is refused and nothing changes.
 - **What is a dot's size?** Taken as a radius, with the dot's area in proportion to its share.
 - **Should saved dots remember that they ran out of patience?** Taken as no: `Drawing.new` knows neither the picture nor the settings that they had, so it gives every dot its full patience, and restless ones set off again. Only `set_picture` keeps them still. On a dot map of 20,000 dots, settling the saved dots on the same picture moved a fifth of them. Adding a pin also goes through `Drawing.new`. To stop that, a saved drawing would have to hold its picture and each dot's patience.
-- **Should `set_picture` restart the count of rounds, even for the same picture?** Taken as yes. So a caller who sets a picture for every frame, and runs fewer rounds than `patience` in between, never sees a restless drawing such as a dot map come to rest. The alternative is a count for each dot, restarted only near a change.
 
 ## Rules that must always hold
 1. My dots' shares add up to exactly the total density inside the mask.
@@ -16,6 +15,7 @@
 5. A dot that I pinned never moves and never disappears.
 6. No dot lies outside the mask.
 7. In a settled drawing, no free dot is in the same place as another dot.
+8. Setting the same picture, at any point, makes no difference to anything that follows.
 
 ## Other rules
 - A cell belongs to the dot nearest to its middle, even across a gap in the mask. A tie goes to the leftmost dot and then the topmost, pinned or not.
@@ -30,6 +30,5 @@
 - A pin is never drawn smaller than a dot that holds the lower limit, so it shows on blank paper.
 - The limits must satisfy 1 <= lower <= amount <= upper. A negative density inside the mask is refused.
 - A radius is refused if it would give any share from 1 to the largest Int a size that's infinite or 0.
-- Setting the same picture again changes nothing in a settled drawing.
 - A dot that has run out of patience gets more from a new picture only if its own place or cells have changed, or a neighbor's. The dots that it splits into have none either.
 - The same picture, settings and starting dots, followed by the same calls, always give the same drawing.

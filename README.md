@@ -43,13 +43,15 @@ demo/main.stet draws a shaded ball, moves the light, and prints both drawings:
 | `radius` | 1.0 | The radius, in cells, of a dot that holds exactly `amount`. A dot's area is in proportion to its share. |
 | `lower`, `upper` | `amount` less or plus a third | The limits on a share. The narrower they are, the more dots end up below `lower`. |
 | `tolerance` | 0.02 | How far a dot may rest from its center, as a fraction of its share's width. It's up to 21 times that at a hard edge in the picture. |
-| `patience` | 100 | The rounds that a picture gets, counted from the last `set_picture`. After those, dots only split, or go if they're empty, so that the drawing comes to rest. |
+| `patience` | 100 | The rounds that a picture gets, counted from the last time that it changed. After those, dots only split, or go if they're empty, so that the drawing comes to rest. |
 
 Positions are exact decimals with two places, measured in cells, so the middle of the first cell is (0.5, 0.5). A side can have up to 10 million cells, and the total has to fit in an Int.
 
 **A cell is never divided.** One that's denser than `upper` gets a single large dot. For even spacing, make `amount` about ten times your largest density or more, and use a finer grid if that leaves too few dots.
 
-**A new picture stirs the dots around what has changed.** The same picture again changes nothing in a settled drawing. Otherwise movement spreads out from the change and usually fades within a few dots, though narrow limits can carry it much further. If the drawing had run out of patience, only the dots whose cells changed and their neighbors get more. `Drawing.new` gives all its dots full patience, so settling saved dots again can move them anywhere that they were still restless.
+**Setting the same picture changes nothing at all,** whether or not the drawing has settled: not its dots, their patience or its count of rounds. So a live preview can set its picture before every round. Two pictures are the same if they have the same width, height and mask, and the same densities inside the mask. Any other picture restarts the count, so a picture that keeps changing can keep dots moving.
+
+**A new picture stirs the dots around what has changed.** Movement spreads out from the change and usually fades within a few dots, though narrow limits can carry it much further. If the drawing had run out of patience, only the dots whose cells changed and their neighbors get more. `Drawing.new` gives all its dots full patience, so settling saved dots again can move them anywhere that they were still restless.
 
 **To pin a dot that's already there,** set its `is_pinned` in the list that you give to `Drawing.new`, or add a pin in the very same place. The pin takes its cells, and the free dot goes in the next round. Two pins in one place both stay.
 
@@ -61,6 +63,7 @@ These hold for every drawing, from the moment it's made and after each call that
 - Each dot's share is the sum of those densities over the cells whose middles are nearest to it, so it's never negative. A tie goes to the leftmost dot and then the topmost. Among dots in the very same place, the cells go to the first pin, or to the first dot if none is pinned.
 - Every dot is in a cell of the mask.
 - The pinned dots are the ones that you gave, where you put them. A start or a new picture is refused just when a pin is outside its mask, and a refused picture changes nothing.
+- Setting the same picture leaves the whole drawing exactly as it was. Any other picture that's accepted restarts the count of rounds.
 - A start or a new picture keeps all the dots, in order, unless its mask is empty. It moves only those that are outside the mask. It adds one only if there were none and the picture isn't blank.
 - In a round, a dot splits only if its share is above `upper`, and is removed only if its share is below `lower`. The new dots are exactly those that `step` reports.
 - A free dot that holds nothing goes in the next round, with or without patience.
@@ -72,7 +75,6 @@ These are only tested:
 - That dots move to their centers, that they do split, that drawings settle and stay settled, and that the number of dots follows the shading.
 - That a starved dot goes just when its neighbors have room for its share, unless it's the heaviest or is waiting for one of them.
 - That a free dot outside a new mask lands in the mask's *nearest* cell.
-- That settling on the same picture again changes nothing, on small random drawings and on larger ones that ran out of patience.
 - That a change at one end leaves the dots at the other, on flat gray, a ramp and a dot map.
 - That a dot's area is in proportion to its share, and that a radius which is accepted gives only finite sizes.
 - That no call panics. Indexes and arithmetic are checked at run time, as is the place of each dot that a split makes.

@@ -83,6 +83,9 @@ pub fn Drawing.new(take picture: Picture, settings: Settings, from: [Dot] = []) 
 // Swaps in another picture, and keeps the dots as Drawing.new does. They have their new shares at
 // once, and settle adapts them. A dot that has run out of patience gets more only if the picture
 // has changed in its own cells or a neighbor's. If a pin is outside the new mask, nothing changes.
+//
+// The picture that the drawing already has changes nothing either, and any other restarts the count
+// of rounds. Densities outside the mask don't make a picture different.
 pub fn Drawing.set_picture(edit self, take picture: Picture) fails PinOutsideMask {
   claim fails == (old @dots).any(dot => dot.is_pinned and not (old picture).contains(dot.point))
   claim if succeeds { identical(@picture, old picture) } else { identical(self, old self) }
@@ -93,6 +96,9 @@ pub fn Drawing.set_picture(edit self, take picture: Picture) fails PinOutsideMas
   } else {
     fails or @rounds == 0
   }
+
+  proof picture.equal_if_same(@picture)
+  if picture == @picture { return }
 
   var next = Drawing.new(picture, @settings, from: @dots)
 

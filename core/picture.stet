@@ -30,6 +30,11 @@ pub type Picture {
   }
   claim every row in @open_rows { 0 <= row < @height and not @edges[row].is_empty() }
   claim every row, columns in @edges { columns.is_empty() or @open_rows.has(row) }
+  // These follow from the mask alone, so == tells whether two pictures are the same.
+  claim every row, columns in @edges {
+    columns == find_edges(@mask[row * @width..(row + 1) * @width])
+  }
+  claim @open_rows == find_open_rows(@edges)
 
 // The cells of one row, from column start up to but not including end.
 pub data Span { row: Int, start: Int, end: Int }
@@ -97,11 +102,7 @@ pub fn Picture.new(width: Int, height: Int, densities: [Int], mask: [Bool]) -> P
   }
 
   edges = List.filled_by(height, row => find_edges(mask[row * width..(row + 1) * width]))
-  var open_rows = List<Int>()
-  for row, columns in edges {
-    if not columns.is_empty() { open_rows.push(row) }
-  }
-
+  open_rows = find_open_rows(edges)
   Picture { width, height, mask, running, edges, open_rows }
 }
 
@@ -132,6 +133,15 @@ pub fn Picture.unmasked(width: Int, height: Int, densities: [Int]) -> Picture fa
 fn count_cells(width: Int, height: Int) -> Int fails PictureError {
   if not (0 <= width <= max_side and 0 <= height <= max_side) { fail :bad_size(width, height) }
   width * height
+}
+
+fn find_open_rows(edges: [List<Int>]) -> List<Int> {
+  var open_rows = List<Int>()
+  for row, columns in edges {
+    if not columns.is_empty() { open_rows.push(row) }
+  }
+
+  open_rows
 }
 
 fn find_edges(line: [Bool]) -> List<Int> {
@@ -165,6 +175,21 @@ internal spec fn Picture.is_same_as(self, other: Picture) -> Bool {
     and @height == other.height
     and (every point: Point { @contains(point) == other.contains(point) })
     and every cell in 0..@width * @height { @density(cell) == other.density(cell) }
+}
+
+internal proof fn Picture.equal_if_same(self, other: Picture) {
+  claim @is_same_as(other) == (self == other)
+
+  if @is_same_as(other) {
+    prove every cell in 0..@mask.size { @mask[cell] == other.mask[cell] } by {
+      point = Point.of_cell(cell % @width, cell / @width)
+      prove @contains(point) == @mask[cell] and other.contains(point) == other.mask[cell]
+    }
+
+    prove @mask == other.mask
+    prove every cell in 0..@running.size { @running[cell] == other.running[cell] }
+    prove @running == other.running
+  }
 }
 
 internal fn Picture.weight(self, span: Span) -> Int {

@@ -19,10 +19,10 @@ fn gray_drawing() -> Drawing {
 
 test "the same picture again changes nothing" {
   var drawing = gray_drawing()
-  dots = drawing.dots
+  (dots, rounds) = (drawing.dots, drawing.rounds)
   drawing.set_picture(gray())
   expect drawing.settle()
-  expect drawing.rounds == 1 and drawing.dots == dots
+  expect drawing.rounds == rounds + 1 and drawing.dots == dots
 }
 
 test "a change at one end leaves the dots at the other where they were" {

@@ -22,7 +22,7 @@ fn continued(take drawing: Drawing, scene: Scene) -> Drawing {
 
 fn expect_unstirred(drawing: Drawing, scene: Scene) {
   again = continued(continued(drawing, scene), scene)
-  expect again.rounds == 1 and again.dots == drawing.dots
+  expect again.rounds == drawing.rounds + 2 and again.dots == drawing.dots
 }
 
 type Change = darker | paler | masked
