@@ -50,6 +50,18 @@ fn main() {
     picture_of(4000, 3000, (x, y) => if (x / 500 + y / 500) % 2 == 0 { 5 } else { 20 + x / 20 })
   photo = grow("12 million cells", tiles, 100_000)
 
+  var preview = copy photo
+  preview.set_picture(photo.picture)
+  if preview.rounds != photo.rounds or preview.dots != photo.dots {
+    fail Broken { picture: "12 million cells", rule: "the same picture changes nothing" }
+  }
+
+  pins = photo.dots.map(dot => Dot.pinned(dot.point))
+  pinned = check("a pin on every dot", photo.picture, photo.settings, photo.dots + pins)
+  if pinned.dots.map(dot => Dot { ..dot, share: 0, radius: 0.0 }) != pins {
+    fail Broken { picture: "a pin on every dot", rule: "only the pins are left" }
+  }
+
   corner = picture_of(4000, 3000, (x, y) => if x < 400 and y < 400 { 100 } else { none })
   _ = check("the mask shrinks to a corner", corner, photo.settings, photo.dots)
 
