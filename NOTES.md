@@ -9,6 +9,10 @@
 6. No dot lies outside the mask.
 7. In a settled drawing, no free dot is in the same place as another dot.
 8. Setting the same picture, at any point, makes no difference to anything that follows.
+9. In a cutting plan, no two holes are closer than the gap, and no hole is closer than the margin to anything outside the mask.
+10. Every pin has a hole exactly where I put it, or there's no plan.
+11. A plan lists each dot exactly once, so the listed shares add up to exactly the total density inside the mask.
+12. Asking for a plan changes nothing in the drawing.
 
 ## Other rules
 - A cell belongs to the dot nearest to its middle, even across a gap in the mask. A tie goes to the leftmost dot and then the topmost, pinned or not.
@@ -30,3 +34,16 @@
 - A dot that has run out of patience gets more from a new picture only if its own place or cells have changed, or a neighbor's. The dots that it splits into have none either.
 - Saved dots get full patience, as do any that are given to `Drawing.new`.
 - The same picture, settings and starting dots, followed by the same calls, always give the same drawing.
+
+## Rules of a cutting plan
+- No drills, a drill or pin drill of 0 or less, a negative gap and a negative margin are refused, and the first of those faults is named. The drills' order and repeats don't matter.
+- The margin is kept from the whole square of each cell that the mask leaves out, and from everything beyond the grid. Exactly the gap or the margin is enough.
+- A dot wants the drill that's nearest to its radius, rounded half up to two places, or the smaller on a tie. The radius is rounded as it prints, so 1.255 becomes 1.26.
+- A free dot whose rounded radius is at most half the smallest drill is too small. The pin drill doesn't count as a drill for that. A pin is never too small.
+- Pins take their turns first, in order. Free dots follow from the largest share down, and a tie goes to the leftmost, the topmost and then the first.
+- Each dot in turn gets the smallest drill, centered on it. If that breaks the margin it's at the edge, and otherwise if it breaks the gap it's crowded. Then for each larger drill, from small to large, each hole in turn grows to it if it fits and the dot wants that much.
+- With a pin drill, every pin has that size from the start, and never grows.
+- A pin whose first hole doesn't fit refuses the plan. The first such pin is named by its index among all the drawing's dots.
+- Of pins in the very same place, the first gets the hole and the others are duplicates.
+- A dot that's left out keeps its share. Its neighbors don't grow to make up for it.
+- The open area of the dots' own sizes counts every dot, with or without a hole, at its unrounded radius. Overlaps count twice, so it can be above 1. Both open areas are 0 for an empty mask.
