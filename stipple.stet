@@ -8,6 +8,7 @@ import ./core/fate
 import ./core/picture
 import ./core/point
 import ./core/settings
+import ./core/tooling
 
 pub type Cells = point.Cells
 pub type Coordinate = point.Coordinate
@@ -24,3 +25,6 @@ pub type Dot = dot.Dot
 pub type Fate = fate.Fate
 pub type Drawing = drawing.Drawing
 pub type PinOutsideMask = drawing.PinOutsideMask
+
+pub type Tooling = tooling.Tooling
+pub type ToolingError = tooling.ToolingError
