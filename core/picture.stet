@@ -241,6 +241,23 @@ pub fn Picture.contains(self, point: Point) -> Bool {
   point.column() < @width and point.row() < @height and @mask[point.row() * @width + point.column()]
 }
 
+// Says whether a cell, which may be off the grid, is in the mask.
+fn Picture.has_cell(self, column: Int, row: Int) -> Bool {
+  0 <= column < @width and 0 <= row < @height and @mask[row * @width + column]
+}
+
+// Returns the whole stretch of the mask that has this cell, or none if the cell is outside it.
+internal fn Picture.stretch_at(self, column: Int, row: Int) -> Span? {
+  if not @has_cell(column, row) { return none }
+
+  edges = @edges[row]
+  before = edges.partition_point(edge => edge < column)
+  after = if edges[before] == column { before + 1 } else { before }
+  first = if @has_cell(column - 1, row) { edges[before - 1] } else { column }
+  last = if @has_cell(column + 1, row) { edges[after] } else { column }
+  Span { row, start: first, end: last + 1 }
+}
+
 internal spec fn Picture.has_empty_mask(self) -> Bool {
   every point: Point { not @contains(point) }
 }
