@@ -2,10 +2,12 @@
 
 pub module
 
+import ./core/cutting
 import ./core/dot
 import ./core/drawing
 import ./core/fate
 import ./core/picture
+import ./core/plan
 import ./core/point
 import ./core/settings
 import ./core/tooling
@@ -28,3 +30,8 @@ pub type PinOutsideMask = drawing.PinOutsideMask
 
 pub type Tooling = tooling.Tooling
 pub type ToolingError = tooling.ToolingError
+pub type Plan = plan.Plan
+pub type Hole = plan.Hole
+pub type LeftOut = plan.LeftOut
+pub type Reason = cutting.Reason
+pub type PinDoesNotFit = cutting.PinDoesNotFit

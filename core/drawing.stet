@@ -1,14 +1,17 @@
 // A picture, and the dots that share it out.
 
+import ./cutting { PinDoesNotFit }
 import ./dot { Dot, only_pins_coincide, pins, same_places }
 import ./fate { Fate, inherited, is_lawful, lawful_outcome, outcome, successors }
 import ./nearest { Run }
 import ./picture { Picture }
+import ./plan { Plan, make_plan }
 import ./point { Point }
 import ./round
 import ./settings { Settings }
 import ./share { apart_unless_empty, due, due_along, due_by_places, is_shared_out }
 import ./territory { survey }
+import ./tooling { Tooling }
 
 pub type Drawing {
   pub readonly picture: Picture,
@@ -179,6 +182,12 @@ pub fn Drawing.settle(edit self, max_rounds: Size = 500) -> Bool {
   }
 
   false
+}
+
+// Returns the holes that this tooling can cut for the dots as they are now, settled or not. There's
+// no plan if a pin's hole doesn't fit.
+pub fn Drawing.cutting_plan(self, tooling: Tooling) -> Plan fails PinDoesNotFit {
+  make_plan(@picture, @dots, tooling)
 }
 
 // Runs step on a copy, so that a claim can call it. To a proof, it's none if step doesn't return.
