@@ -33,5 +33,6 @@ pub type ToolingError = tooling.ToolingError
 pub type Plan = plan.Plan
 pub type Hole = plan.Hole
 pub type LeftOut = plan.LeftOut
+pub type DrillCount = plan.DrillCount
 pub type Reason = cutting.Reason
 pub type PinDoesNotFit = cutting.PinDoesNotFit

@@ -160,6 +160,8 @@ fn find_edges(line: [Bool]) -> List<Int> {
 // Returns the total density inside the mask.
 pub fn Picture.total(self) -> Int { @running[@width * @height] }
 
+internal fn Picture.cells_in_mask(self) -> Int { @mask.count(is_inside => is_inside) }
+
 internal spec fn Picture.weight_before(self, cell: Int) -> Int { @running.get(cell) else 0 }
 
 // A cell's density, which is 0 outside the mask.

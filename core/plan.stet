@@ -1,5 +1,7 @@
 // A cutting plan: the holes that a machine can make for a drawing's dots.
 
+import json { Json }
+import math { pi }
 import ./cutting { PinDoesNotFit, Reason, cuts }
 import ./dot { Dot }
 import ./picture { Picture }
@@ -18,8 +20,20 @@ pub data Hole {
 
 pub data LeftOut { index: Int, point: Point, share: Int, reason: Reason }
 
-// Both lists are in the dots' order.
-pub data Plan { holes: List<Hole>, left_out: List<LeftOut> }
+pub data DrillCount { radius: Cells, count: Int }
+
+pub data Plan {
+  // Each dot is in one of these two, and both are in the dots' order.
+  holes: List<Hole>,
+  left_out: List<LeftOut>,
+  // Each radius that's used, from small to large, with its number of holes.
+  drills: List<DrillCount>,
+  // The holes' total area as a fraction of the mask's, and the same for all the dots' own sizes.
+  open_area: F64,
+  dot_area: F64,
+}
+
+pub Plan is Json
 
 pub fn make_plan(picture: Picture, dots: [Dot], tooling: Tooling) -> Plan fails PinDoesNotFit {
   var holes = List<Hole>(), left_out = List<LeftOut>()
@@ -31,5 +45,23 @@ pub fn make_plan(picture: Picture, dots: [Dot], tooling: Tooling) -> Plan fails 
     }
   }
 
-  Plan { holes, left_out }
+  drills = count_drills(holes)
+  cell_count = picture.cells_in_mask()
+  open_area = coverage(holes.map(hole => F64(hole.radius)), cell_count)
+  dot_area = coverage(dots.map(dot => dot.radius), cell_count)
+  Plan { holes, left_out, drills, open_area, dot_area }
+}
+
+fn count_drills(holes: [Hole]) -> List<DrillCount> {
+  radii = holes.map(hole => hole.radius).sorted()
+  radii.chunks_by(radius => radius).map(same => DrillCount { radius: same[0], count: same.size })
+}
+
+// Returns the total area of some discs, as a fraction of this many cells.
+fn coverage(radii: [F64], cell_count: Int) -> F64 {
+  if cell_count == 0 { return 0.0 }
+
+  var squares = 0.0
+  for radius in radii { squares += radius * radius }
+  pi * squares / F64(cell_count)
 }

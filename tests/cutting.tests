@@ -1,7 +1,8 @@
 // Checks cutting plans that can be worked out by hand.
 
+import json
 import stipple {
-  Cells, Dot, Drawing, LeftOut, Picture, PinDoesNotFit, Plan, Point, Settings, Tooling,
+  Cells, Dot, Drawing, LeftOut, Picture, PinDoesNotFit, Plan, Point, Reason, Settings, Tooling,
 }
 import ./scene { Scene }
 
@@ -121,4 +122,55 @@ test "the largest lengths leave dots out, and nothing overflows" {
     reason: :at_edge,
     ..,
   }
+}
+
+fn counts(plan: Plan) -> List<(Cells, Int)> {
+  plan.drills.map(drill => (drill.radius, drill.count))
+}
+
+fn areas(plan: Plan) -> Text {
+  "{plan.open_area.to_fixed(4)} beside {plan.dot_area.to_fixed(4)}"
+}
+
+test "a plan counts the holes of each radius, and gives the open area beside the dots' own" {
+  drawing = strip([free(2), free(6), free(10)])
+  expect areas(drawing.cutting_plan(tooling())) == "0.7854 beside 0.7854"
+  plan = drawing.cutting_plan(tooling(gap: 0.5))
+  expect counts(plan) == [(1.5, 1), (2, 2)]
+  expect areas(plan) == "0.6709 beside 0.7854"
+}
+
+test "a blank picture or an empty mask gives a plan with nothing in it" {
+  (width, is_inside) = each((4, true), (4, false), (0, true))
+  picture = Picture.new(width, 4, List.filled(width * 4, 0), List.filled(width * 4, is_inside))
+  expect Drawing.new(picture, Settings.new(16)).cutting_plan(tooling())
+    == Plan { holes: [], left_out: [], drills: [], open_area: 0.0, dot_area: 0.0 }
+}
+
+test "a plan is saved as JSON, and reads back" {
+  plan = strip([pin(2), free(3)]).cutting_plan(tooling(margin: 0.5))
+  expect json.encode(Plan { ..plan, open_area: 0.25, dot_area: 0.5 })
+    == `{"holes":[{"index":0,"point":{"x":2.00,"y":2.00},"share":12,"is_pinned":true,`
+      + `"radius":1.50,"wanted":1.50}],`
+      + `"left_out":[{"index":1,"point":{"x":3.00,"y":2.00},"share":36,"reason":"crowded"}],`
+      + `"drills":[{"radius":1.50,"count":1}],"open_area":0.25,"dot_area":0.5}`
+  expect json.decode<Plan>(json.encode(plan)) == plan
+}
+
+test "the owner's panel can be cut with five drills and a pin drill" {
+  var scene = Scene.of(500, 300, (column, _) => 20 + 47 * column / 100)
+  for cell, edit is_inside in scene.mask {
+    is_inside = (cell % 500 - 380).pow(2) + (cell / 500 - 150).pow(2) >= 2025
+  }
+
+  settings = Settings.new(14_000, radius: 3.1)
+  var drawing = Drawing.new(scene.picture(), settings, [pin(25, 25), pin(475, 25)])
+  expect drawing.settle() and drawing.dots.size == 1376
+
+  before = (copy drawing.dots, drawing.rounds)
+  plan = drawing.cutting_plan(Tooling.new([1.5, 2, 2.5, 3, 3.5], gap: 1.5, margin: 2, pin_drill: 4))
+  expect counts(plan) == [(1.5, 37), (2, 48), (2.5, 185), (3, 957), (3.5, 107), (4, 2)]
+  expect plan.left_out.map(dot => dot.reason) == List.filled(40, Reason.at_edge)
+  expect areas(plan) == "0.2490 beside 0.2891"
+  expect (drawing.dots, drawing.rounds) == before
 }
