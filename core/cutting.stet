@@ -37,7 +37,9 @@ pub fn cuts(picture: Picture, dots: [Dot], tooling: Tooling) -> List<Cut> fails 
 
   // A dot drops out at the first drill that it can't have, since there's never more room later.
   var turns = if tooling.pin_drill is none { pins + free_turns(dots) } else { free_turns(dots) }
-  for drill in tooling.drills { turns = take_turns(edit sheet, turns, limits, drill) }
+  turns = take_turns(edit sheet, turns, limits, tooling.drills[0])
+  give_head_starts(edit sheet, turns, limits, tooling.drills)
+  for drill in tooling.drills[1..] { turns = take_turns(edit sheet, turns, limits, drill) }
 
   List.filled_by(dots.size, index => {
     wanted = wants[index] else return :left_out(:too_small)
@@ -87,4 +89,21 @@ fn take_turns(edit sheet: Sheet, turns: [Int], limits: [Cells], drill: Cells) ->
   }
 
   drilled
+}
+
+// Saves time when there are many drills, and never changes the outcome. Holes that all have the
+// smallest drill can't hinder each other until they're halfway there, so each skips to that drill.
+fn give_head_starts(edit sheet: Sheet, turns: [Int], limits: [Cells], drills: [Cells]) {
+  starts = turns.map(index => {
+    // Another hole may grow as much as this one, so this needs room to grow twice as much.
+    last = drills[1..].partition_point(drill => {
+      drill <= limits[index] and not sheet.is_crowded(index, (drill * 2 - drills[0]).units)
+    })
+
+    drills[last]
+  })
+
+  for at, index in turns {
+    if not sheet.drill(index, starts[at].units) { panic("two head starts can't meet") }
+  }
 }

@@ -30,11 +30,12 @@ pub fn Sheet.new(columns: Side, rows: Side, take places: List<Point>, gap: Int) 
   Sheet { gap, radii: List.filled(places.size, 0), places, width, height, tile_side, tiles }
 }
 
-// Makes a hole at one of the places, or widens the one that's there. Returns false and changes
-// nothing if it would be closer than the gap to another.
+// Makes a hole at one of the places, or widens the one that's there if it's smaller. Returns false
+// and changes nothing if it would be closer than the gap to another.
 pub fn Sheet.drill(edit self, index: Int, radius: Int) -> Bool {
   require radius > 0
 
+  if radius <= @radii[index] { return true }
   if @is_crowded(index, radius) { return false }
 
   place = @places[index]
@@ -48,7 +49,8 @@ pub fn Sheet.drill(edit self, index: Int, radius: Int) -> Bool {
   true
 }
 
-fn Sheet.is_crowded(self, index: Int, radius: Int) -> Bool {
+// Says whether a hole of this radius at one of the places would be closer than the gap to another.
+pub fn Sheet.is_crowded(self, index: Int, radius: Int) -> Bool {
   place = @places[index]
   reach = radius.saturating_add(@gap)
   (left, right) = @tiles_within(reach, place.x.units, @width)

@@ -15,6 +15,12 @@ test "exactly the gap is enough, and a hole that's refused keeps its size" {
   expect sheet.radii == [150, 250]
 }
 
+test "a smaller drill leaves a hole as it is" {
+  var sheet = sheet_of_two(gap: 0)
+  expect sheet.drill(0, 150) and sheet.drill(0, 100)
+  expect sheet.radii == [150, 0]
+}
+
 test "the widest gap leaves room for one hole" {
   var sheet = sheet_of_two(gap: Int.max_value())
   expect sheet.drill(1, 1) and sheet.drill(1, 400)

@@ -52,6 +52,18 @@ test "the larger share goes first" {
   expect plan.left_out.map(dot => (dot.index, dot.reason)) == [(0, :crowded)]
 }
 
+test "pins grow in their own order, whatever their shares and places" {
+  expect radii(strip([pin(2), pin(6), pin(10)]).cutting_plan(tooling(gap: 0.5))) == [2, 1.5, 2]
+  expect radii(strip([pin(6), pin(2), pin(10)]).cutting_plan(tooling(gap: 0.5))) == [2, 1.5, 1.5]
+  expect radii(strip([pin(2), pin(6)]).cutting_plan(tooling(gap: 0.5))) == [2, 1.5]
+}
+
+test "with a drill of every size, two holes meet halfway, and the first gets the odd hundredth" {
+  drawing = Drawing.new(gray(12, 12), Settings.new(72, radius: 9.0), [pin(7.51, 6), pin(4.5, 6)])
+  drills = List.filled_by(400, index => Cells.units(index + 1))
+  expect radii(drawing.cutting_plan(Tooling.new(drills, gap: 1, margin: 0))) == [1.01, 1]
+}
+
 fn lone_plan(dot: Dot, radius: F64) -> Plan {
   drawing = Drawing.new(gray(4, 4), Settings.new(16, radius), [dot])
   drawing.cutting_plan(Tooling.new([1.5, 1, 1], gap: 0, margin: 0))

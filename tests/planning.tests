@@ -159,7 +159,7 @@ fn Order.random(edit rng: Rng) -> Order {
   step = [1, 25][rng.below(2)]
   most = [50, 100, 300][rng.below(3)] / step
   Order {
-    drills: List.filled_by(rng.between(1, 7), _ => step * rng.between(1, most)),
+    drills: List.filled_by(rng.between(1, [7, 60][rng.below(2)]), _ => step * rng.between(1, most)),
     gap: step * rng.below([1, most][rng.below(2)]),
     margin: step * rng.below([1, most][rng.below(2)]),
     pin_drill: if rng.chance(0.5) { step * rng.between(1, most) } else { none },
