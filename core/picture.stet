@@ -144,9 +144,28 @@ fn find_open_rows(edges: [List<Int>]) -> List<Int> {
   open_rows
 }
 
+// Says that the columns go from left to right, and are just those in which a stretch starts or
+// ends.
+spec fn lists_ends(columns: [Int], line: [Bool]) -> Bool {
+  (every j in 0..columns.size {
+    every i in 0..j { columns[i] < columns[j] }
+  })
+    and (every column in columns { is_end(line, column) })
+    and every column in 0..line.size {
+      if is_end(line, column) { columns.has(column) }
+    }
+}
+
+spec fn is_end(line: [Bool], column: Int) -> Bool {
+  0 <= column < line.size
+    and line[column]
+    and (column == 0 or column == line.size - 1 or not line[column - 1] or not line[column + 1])
+}
+
 fn find_edges(line: [Bool]) -> List<Int> {
   claim every column in result { 0 <= column < line.size and line[column] }
   claim result.size > 0 or every is_inside in line { not is_inside }
+  claim lists_ends(result, line)
 
   var edges = List<Int>()
   for column, is_inside in line {
@@ -244,20 +263,65 @@ pub fn Picture.contains(self, point: Point) -> Bool {
 }
 
 // Says whether a cell, which may be off the grid, is in the mask.
-fn Picture.has_cell(self, column: Int, row: Int) -> Bool {
+internal spec fn Picture.is_open(self, column: Int, row: Int) -> Bool {
   0 <= column < @width and 0 <= row < @height and @mask[row * @width + column]
 }
 
 // Returns the whole stretch of the mask that has this cell, or none if the cell is outside it.
 internal fn Picture.stretch_at(self, column: Int, row: Int) -> Span? {
-  if not @has_cell(column, row) { return none }
+  claim (result is none) == not @is_open(column, row)
+  claim if result is some(span) {
+    span.start <= column < span.end
+      and not @is_open(span.start - 1, row)
+      and not @is_open(span.end, row)
+      and every inner in span.start..span.end { @is_open(inner, row) }
+  }
 
-  edges = @edges[row]
-  before = edges.partition_point(edge => edge < column)
-  after = if edges[before] == column { before + 1 } else { before }
-  first = if @has_cell(column - 1, row) { edges[before - 1] } else { column }
-  last = if @has_cell(column + 1, row) { edges[after] } else { column }
-  Span { row, start: first, end: last + 1 }
+  if not (0 <= column < @width and 0 <= row < @height) { return none }
+  line = @mask[row * @width..(row + 1) * @width]
+  prove every cell: Int {
+    @is_open(cell, row) == (0 <= cell < line.size and line[cell])
+  }
+
+  if not line[column] { return none }
+  Span {
+    row,
+    start: first_of(line, @edges[row], column),
+    end: last_of(line, @edges[row], column) + 1,
+  }
+}
+
+// Returns the first column of the stretch that has this one.
+fn first_of(line: [Bool], edges: [Int], column: Int) -> Int {
+  proved require lists_ends(edges, line) and 0 <= column < line.size and line[column]
+  claim 0 <= result <= column and (result == 0 or not line[result - 1])
+  claim every inner in result..column + 1 { line[inner] }
+
+  if column == 0 or not line[column - 1] { return column }
+  first = edges[edges.partition_point(edge => edge < column) - 1]
+  prove every inner in first + 1..column { not is_end(line, inner) }
+  proof unbroken(line, first, column)
+  first
+}
+
+fn last_of(line: [Bool], edges: [Int], column: Int) -> Int {
+  proved require lists_ends(edges, line) and 0 <= column < line.size and line[column]
+  claim column <= result < line.size and (result == line.size - 1 or not line[result + 1])
+  claim every inner in column..result + 1 { line[inner] }
+
+  if column == line.size - 1 or not line[column + 1] { return column }
+  last = edges[edges.partition_point(edge => edge <= column)]
+  prove every inner in column + 1..last { not is_end(line, inner) }
+  proof unbroken(line, column, last)
+  last
+}
+
+// Where no stretch starts or ends, the cells are all inside the mask or all outside it.
+proof fn unbroken(line: [Bool], left: Int, right: Int) {
+  require 0 <= left < right < line.size, every inner in left + 1..right { not is_end(line, inner) }
+  claim every inner in left + 1..right { line[inner] == line[left + 1] }
+
+  if left + 1 < right { unbroken(line, left, right - 1) }
 }
 
 internal spec fn Picture.has_empty_mask(self) -> Bool {
