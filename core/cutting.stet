@@ -26,6 +26,8 @@ pub PinDoesNotFit is Shown {
 
 // Returns what becomes of each dot.
 pub fn cuts(picture: Picture, dots: [Dot], tooling: Tooling) -> List<Cut> fails PinDoesNotFit {
+  proved require every dot in dots { picture.contains(dot.point) }
+
   wants = dots.map(dot => tooling.wanted_by(dot))
   limits = List.filled_by(dots.size, index => {
     limit_of(picture, dots[index].point, wants[index], tooling.margin)

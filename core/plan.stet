@@ -36,6 +36,8 @@ pub data Plan {
 pub Plan is Json
 
 pub fn make_plan(picture: Picture, dots: [Dot], tooling: Tooling) -> Plan fails PinDoesNotFit {
+  proved require every dot in dots { picture.contains(dot.point) }
+
   var holes = List<Hole>(), left_out = List<LeftOut>()
   for index, cut in cuts(picture, dots, tooling) {
     Dot { point, share, is_pinned, .. } = dots[index]

@@ -4,6 +4,8 @@
 // The sheet is divided into square tiles, and a hole is listed in each one that the square around
 // it touches. So a new hole is only compared with those near it, however large some others are.
 
+part sheet_proof
+
 import ./picture { Side }
 import ./point { Point, squared_distance, units_per_cell }
 
@@ -18,10 +20,47 @@ pub type Sheet {
   // The indexes of the holes in each tile, by row and then by column.
   tiles: List<List<List<Int>>>,
 }
+  claim @gap >= 0 and @tile_side > 0 and @radii.size == @places.size
+  claim every radius in @radii { radius >= 0 }
+  claim every place in @places { place.x.units <= @width and place.y.units <= @height }
+  claim every index, radius in @radii { radius == 0 or @has_room(index, radius) }
+  claim every index: Int {
+    every column: Int {
+      every row: Int {
+        lists(@tiles, column, row, index) == @touches(index, column, row)
+      }
+    }
+  }
+
+// A block of tiles, up to but not including those at right and bottom.
+data Block { left: Int, right: Int, top: Int, bottom: Int }
+
+pub spec fn are_apart(a: Point, b: Point, least: Int) -> Bool {
+  (across, down) = (a.x.units - b.x.units, a.y.units - b.y.units)
+  across * across + down * down >= least * least
+}
+
+// Says that a hole of this radius at one of the places would keep the gap to every other.
+pub spec fn Sheet.has_room(self, index: Int, radius: Int) -> Bool {
+  every other in 0..@radii.size { @clears(index, radius, other) }
+}
+
+pub spec fn Sheet.clears(self, index: Int, radius: Int, other: Int) -> Bool {
+  if not (0 <= index < @places.size and 0 <= other < min(@places.size, @radii.size)) {
+    return false
+  }
+
+  other == index
+    or @radii[other] == 0
+    or are_apart(@places[index], @places[other], radius + @gap + @radii[other])
+}
 
 // Makes a sheet without holes. Its sides are in cells.
 pub fn Sheet.new(columns: Side, rows: Side, take places: List<Point>, gap: Int) -> Sheet {
   require gap >= 0
+  proved require every place in places { place.column() < columns and place.row() < rows }
+  claim result.gap == gap and result.places == old places
+  claim every radius in result.radii { radius == 0 }
 
   // There's about one tile for each place, unless a wide gap would have a search cover many.
   (width, height) = (columns * units_per_cell, rows * units_per_cell)
@@ -33,31 +72,52 @@ pub fn Sheet.new(columns: Side, rows: Side, take places: List<Point>, gap: Int) 
 // Makes a hole at one of the places, or widens the one that's there if it's smaller. Returns false
 // and changes nothing if it would be closer than the gap to another.
 pub fn Sheet.drill(edit self, index: Int, radius: Int) -> Bool {
-  require radius > 0
+  require radius > 0, 0 <= index < @places.size
+  claim result == (radius <= old @radii[index] or (old self).has_room(index, radius))
+  claim @gap == old @gap and @places == old @places
+  claim every at, size in old @radii {
+    @radii[at] == if result and at == index { max(size, radius) } else { size }
+  }
 
   if radius <= @radii[index] { return true }
   if @is_crowded(index, radius) { return false }
 
-  place = @places[index]
-  (left, right) = @tiles_within(radius, place.x.units, @width)
-  (top, bottom) = @tiles_within(radius, place.y.units, @height)
-  for row in top..bottom {
-    for column in left..right { @tiles[row][column].push_unique(index) }
-  }
-
+  block = @tiles_near(index, radius)
+  add_to_block(edit @tiles, block, index)
   @radii[index] = radius
   true
 }
 
+fn add_to_block(edit tiles: List<List<List<Int>>>, block: Block, index: Int) {
+  proved require block.left <= block.right and block.top <= block.bottom
+  claim adds(old tiles, tiles, index, block, block.left, block.bottom)
+
+  for row in block.top..block.bottom {
+    invariant adds(old tiles, tiles, index, block, block.left, row)
+
+    for column in block.left..block.right {
+      invariant adds(old tiles, tiles, index, block, column, row)
+
+      tiles[row][column].push_unique(index)
+    }
+  }
+}
+
 // Says whether a hole of this radius at one of the places would be closer than the gap to another.
 pub fn Sheet.is_crowded(self, index: Int, radius: Int) -> Bool {
+  require radius > 0, 0 <= index < @places.size
+  claim result == not @has_room(index, radius)
+
   place = @places[index]
-  reach = radius.saturating_add(@gap)
-  (left, right) = @tiles_within(reach, place.x.units, @width)
-  (top, bottom) = @tiles_within(reach, place.y.units, @height)
-  for row in top..bottom {
-    for column in left..right {
+  block = @tiles_near(index, radius.saturating_add(@gap))
+  for row in block.top..block.bottom {
+    invariant @clears_before(index, radius, block, block.left, row)
+
+    for column in block.left..block.right {
+      invariant @clears_before(index, radius, block, column, row)
+
       for other in @tiles[row][column] {
+        prove lists(@tiles, column, row, other)
         needed = i128(radius) + i128(@gap) + i128(@radii[other])
         if other != index and squared_distance(place, @places[other]) < needed * needed {
           return true
@@ -66,11 +126,32 @@ pub fn Sheet.is_crowded(self, index: Int, radius: Int) -> Bool {
     }
   }
 
+  prove every other in 0..@radii.size { @clears(index, radius, other) } by {
+    @clears_if_searched(index, radius, radius.saturating_add(@gap), block, other)
+  }
+
   false
+}
+
+// Returns the tiles that are touched by the square which reaches this far from one of the places.
+fn Sheet.tiles_near(self, index: Int, reach: Int) -> Block {
+  proved require reach >= 0 and 0 <= index < @places.size
+  claim result.left < result.right and result.top < result.bottom
+  claim @is_block_near(result, index, reach)
+
+  (left, right) = tiles_within(@tile_side, reach, @places[index].x.units, @width)
+  (top, bottom) = tiles_within(@tile_side, reach, @places[index].y.units, @height)
+  Block { left, right, top, bottom }
 }
 
 // Along a side of this length, returns the first tile within reach of a coordinate, and the one
 // after the last.
-fn Sheet.tiles_within(self, reach: Int, at: Int, length: Int) -> (Int, Int) {
-  ((at - min(reach, at)) / @tile_side, (at + min(reach, length - at)) / @tile_side + 1)
+fn tiles_within(tile_side: Int, reach: Int, at: Int, length: Int) -> (Int, Int) {
+  proved require tile_side > 0 and reach >= 0 and 0 <= at <= length
+  claim result.0 < result.1
+  claim every tile: Int {
+    is_within(tile_side, reach, at, length, tile) == (result.0 <= tile < result.1)
+  }
+
+  ((at - min(reach, at)) / tile_side, (at + min(reach, length - at)) / tile_side + 1)
 }

@@ -1,0 +1,113 @@
+// Why a search of the tiles near a hole finds every hole that's too close to it.
+
+part of sheet
+
+spec fn lists(tiles: [List<List<Int>>], column: Int, row: Int, index: Int) -> Bool {
+  0 <= row < tiles.size and 0 <= column < tiles[row].size and tiles[row][column].has(index)
+}
+
+// Says that there's a hole with this index, and that the square around it touches the tile.
+spec fn Sheet.touches(self, index: Int, column: Int, row: Int) -> Bool {
+  0 <= index < @radii.size and @radii[index] > 0 and @is_near(index, @radii[index], column, row)
+}
+
+spec fn Sheet.is_near(self, index: Int, reach: Int, column: Int, row: Int) -> Bool {
+  0 <= index < @places.size
+    and is_within(@tile_side, reach, @places[index].x.units, @width, column)
+    and is_within(@tile_side, reach, @places[index].y.units, @height, row)
+}
+
+spec fn is_within(side: Int, reach: Int, at: Int, length: Int, tile: Int) -> Bool {
+  max(at - reach, 0) < (tile + 1) * side and tile * side <= min(at + reach, length)
+}
+
+spec fn Sheet.is_block_near(self, block: Block, index: Int, reach: Int) -> Bool {
+  every column: Int {
+    every row: Int {
+      @is_near(index, reach, column, row)
+        == (block.left <= column < block.right and block.top <= row < block.bottom)
+    }
+  }
+}
+
+// Says that a walk through the block, row by row, has passed a tile once it gets to x and y.
+spec fn Block.has_passed(self, column: Int, row: Int, x: Int, y: Int) -> Bool {
+  (@top <= row < y and @left <= column < @right) or (row == y and @left <= column < x)
+}
+
+// Says that the only change is that the tiles which have been passed list this index.
+spec fn adds(
+  before: [List<List<Int>>],
+  after: [List<List<Int>>],
+  index: Int,
+  block: Block,
+  x: Int,
+  y: Int,
+) -> Bool {
+  every other: Int {
+    every column: Int {
+      every row: Int {
+        lists(after, column, row, other)
+          == (lists(before, column, row, other)
+            or (other == index and block.has_passed(column, row, x, y)))
+      }
+    }
+  }
+}
+
+// Says that a hole would keep the gap to all those in the tiles which have been passed.
+spec fn Sheet.clears_before(self, index: Int, radius: Int, block: Block, x: Int, y: Int) -> Bool {
+  every other: Int {
+    every column: Int {
+      every row: Int {
+        if lists(@tiles, column, row, other) and block.has_passed(column, row, x, y) {
+          @clears(index, radius, other)
+        }
+      }
+    }
+  }
+}
+
+// A hole that's too close has some of its square within reach, and so it's listed in the block.
+proof fn Sheet.clears_if_searched(
+  self,
+  index: Int,
+  radius: Int,
+  reach: Int,
+  block: Block,
+  other: Int,
+) {
+  require radius > 0, 0 <= index < @places.size, 0 <= other < @places.size
+  require reach >= min(radius + @gap, Int.max_value()), @is_block_near(block, index, reach)
+  require @clears_before(index, radius, block, block.left, block.bottom)
+  claim @clears(index, radius, other)
+
+  if not @clears(index, radius, other) {
+    (place, center, size) = (@places[index], @places[other], @radii[other])
+    close_along_both(place, center, radius + @gap + size)
+    shares_tile(@tile_side, place.x.units, reach, center.x.units, size, @width)
+    shares_tile(@tile_side, place.y.units, reach, center.y.units, size, @height)
+    column = common_tile(@tile_side, place.x.units, center.x.units, size)
+    row = common_tile(@tile_side, place.y.units, center.y.units, size)
+    prove @touches(other, column, row) and @is_near(index, reach, column, row)
+    prove lists(@tiles, column, row, other)
+      and block.has_passed(column, row, block.left, block.bottom)
+  }
+}
+
+proof fn close_along_both(a: Point, b: Point, least: Int) {
+  require least >= 0, not are_apart(a, b, least)
+  claim (a.x.units - b.x.units).abs() < least and (a.y.units - b.y.units).abs() < least
+}
+
+proof fn shares_tile(side: Int, at: Int, reach: Int, center: Int, radius: Int, length: Int) {
+  require side > 0, reach >= 0, radius >= 0, 0 <= at <= length, 0 <= center <= length
+  require (at - center).abs() <= reach + radius
+  claim is_within(side, reach, at, length, common_tile(side, at, center, radius))
+  claim is_within(side, radius, center, length, common_tile(side, at, center, radius))
+}
+
+// The tile in which a hole's square comes nearest to a coordinate.
+spec fn common_tile(side: Int, at: Int, center: Int, radius: Int) -> Int {
+  if side > 0 { min(max(at, center - radius), center + radius) / side } else { 0 }
+}
