@@ -10,6 +10,11 @@ pub type Tooling {
   pub readonly margin: Cells,
   pub readonly pin_drill: Cells?,
 } where not drills.is_empty()
+  claim every j in 0..@drills.size {
+    every i in 0..j { @drills[i] < @drills[j] }
+  }
+  claim every drill in @drills { drill > 0 }
+  claim @gap >= 0 and @margin >= 0 and (@pin_drill else 1) > 0
 
 pub type ToolingError =
   | no_drills
@@ -36,6 +41,20 @@ pub ToolingError is Shown {
 // - pin_drill is the radius of every pin's hole. It needn't be among the drills.
 pub fn Tooling.new(drills: [Cells], gap: Cells, margin: Cells, pin_drill: Cells? = none) -> Tooling
     fails ToolingError {
+  claim succeeds
+    == (drills.size > 0
+      and drills.all(drill => drill > 0)
+      and (pin_drill else 1) > 0
+      and gap >= 0
+      and margin >= 0)
+  claim if succeeds {
+    result.gap == gap and result.margin == margin and result.pin_drill == pin_drill
+  }
+
+  claim if succeeds {
+    every drill: Cells { result.drills.has(drill) == drills.has(drill) }
+  }
+
   if drills.is_empty() { fail :no_drills }
   if drills.first_where(drill => drill <= 0) is some(radius) { fail :bad_drill(radius) }
   if pin_drill is some(radius) and radius <= 0 { fail :bad_pin_drill(radius) }
@@ -47,8 +66,15 @@ pub fn Tooling.new(drills: [Cells], gap: Cells, margin: Cells, pin_drill: Cells?
   Tooling { drills: rising, gap, margin, pin_drill }
 }
 
+// Says that the machine may use this drill for a dot.
+internal spec fn Tooling.offers(self, radius: Cells, is_pinned: Bool) -> Bool {
+  if is_pinned and @pin_drill is some(drill) { radius == drill } else { @drills.has(radius) }
+}
+
 // Returns the drill that a dot would get if there were room, or none if it's too small for any.
 internal fn Tooling.wanted_by(self, dot: Dot) -> Cells? {
+  claim if result is some(drill) { @offers(drill, dot.is_pinned) } else { not dot.is_pinned }
+
   if dot.is_pinned and @pin_drill is some(drill) { return drill }
 
   // A radius that's too large for Cells is larger than any drill.
@@ -59,6 +85,11 @@ internal fn Tooling.wanted_by(self, dot: Dot) -> Cells? {
 
 // A tie goes to the smaller drill.
 fn Tooling.nearest_drill(self, radius: Cells) -> Cells {
+  claim @drills.has(result)
+  claim every drill in @drills {
+    ((result.units - radius.units).abs(), result) <= ((drill.units - radius.units).abs(), drill)
+  }
+
   above = @drills.partition_point(drill => drill < radius)
   smaller = @drills.get(above - 1) else return @drills[0]
   larger = @drills.get(above) else return smaller
