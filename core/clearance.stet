@@ -24,6 +24,15 @@ spec fn offset(at: Int, line: Int) -> Int {
   (at - min(max(at, 100 * line), 100 * line + 100)).abs()
 }
 
+pub proof fn no_wider_than_a_grid(picture: Picture, point: Point) {
+  claim every radius: Int {
+    radius < max_side * units_per_cell or not stays_inside(picture, point, radius)
+  } by {
+    prove radius < max_side * units_per_cell or not clears_cell(point, radius, -1, point.row())
+    prove radius < max_side * units_per_cell or not clears_row(picture, point, radius, point.row())
+  }
+}
+
 // Returns the radius of the largest disc around the point that stays inside the mask, or limit if
 // that's less. It only looks at the rows that are within the limit.
 pub fn clearance(picture: Picture, point: Point, limit: Int) -> Int {
@@ -33,10 +42,7 @@ pub fn clearance(picture: Picture, point: Point, limit: Int) -> Int {
 
   // Each loop ends at the latest in the first row beyond the grid.
   var radius = min(limit, max_side * units_per_cell), row = point.row()
-  prove every reach in radius + 1..limit + 1 { not stays_inside(picture, point, reach) } by {
-    prove not picture.is_open(-1, row) and not clears_cell(point, reach, -1, row)
-  }
-
+  proof no_wider_than_a_grid(picture, point)
   while distance_to_line(point.y.units, row) < radius {
     invariant 0 <= radius <= limit and row <= point.row()
     invariant every reach in radius + 1..limit + 1 { not stays_inside(picture, point, reach) }

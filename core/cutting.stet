@@ -1,11 +1,13 @@
 // Decides which dots get a hole, and of which drill.
 
+part cutting_proof
+
 import json { Json }
-import ./clearance { clearance }
+import ./clearance { clearance, no_wider_than_a_grid, stays_inside }
 import ./dot { Dot }
 import ./picture { Picture }
 import ./point { Cells, Point }
-import ./sheet { Sheet }
+import ./sheet { Sheet, are_apart }
 import ./tooling { Tooling }
 
 // Why a dot has no hole.
@@ -27,43 +29,88 @@ pub PinDoesNotFit is Shown {
 // Returns what becomes of each dot.
 pub fn cuts(picture: Picture, dots: [Dot], tooling: Tooling) -> List<Cut> fails PinDoesNotFit {
   proved require every dot in dots { picture.contains(dot.point) }
+  claim succeeds == pins_fit(picture, dots, tooling)
+  claim if succeeds { result.size == dots.size }
+  claim if succeeds {
+    every index in 0..result.size { is_fair(picture, dots, tooling, result, index) }
+  }
 
   wants = dots.map(dot => tooling.wanted_by(dot))
   limits = List.filled_by(dots.size, index => {
     limit_of(picture, dots[index].point, wants[index], tooling.margin)
   })
 
+  prove are_limits(picture, dots, tooling, wants, limits)
+  proof first_pins_decide(picture, dots, tooling, wants, limits)
+
   places = dots.map(dot => dot.point)
   var sheet = Sheet.new(picture.width, picture.height, places, tooling.gap.units)
   pins = drill_pins(edit sheet, dots, limits, tooling.pin_drill else tooling.drills[0])
 
-  // A dot drops out at the first drill that it can't have, since there's never more room later.
-  var turns = if tooling.pin_drill is none { pins + free_turns(dots) } else { free_turns(dots) }
-  turns = take_turns(edit sheet, turns, limits, tooling.drills[0])
-  give_head_starts(edit sheet, turns, limits, tooling.drills)
-  for drill in tooling.drills[1..] { turns = take_turns(edit sheet, turns, limits, drill) }
+  turns = if tooling.pin_drill is none { pins + free_turns(dots) } else { free_turns(dots) }
+  drill_in_turn(edit sheet, turns, limits, tooling.drills)
 
-  List.filled_by(dots.size, index => {
-    wanted = wants[index] else return :left_out(:too_small)
-    if sheet.radii[index] > 0 { return :hole(Cells.units(sheet.radii[index]), wanted) }
-    if dots[index].is_pinned { return :left_out(:duplicate) }
-    :left_out(if limits[index] < tooling.drills[0] { :at_edge } else { :crowded })
+  all = List.filled_by(dots.size, index => {
+    cut_of(dots[index], wants[index], limits[index], sheet.radii[index], tooling)
   })
+
+  prove is_finished(sheet, dots, tooling, limits)
+  prove every index in 0..dots.size { is_fair(picture, dots, tooling, all, index) } by {
+    finished_is_fair(picture, dots, tooling, wants, limits, sheet, all, index)
+  }
+
+  all
+}
+
+// Reads off what became of a dot from the radius that it's left with, which is 0 if it has no hole.
+fn cut_of(dot: Dot, want: Cells?, limit: Cells, radius: Int, tooling: Tooling) -> Cut {
+  wanted = want else return :left_out(:too_small)
+  if radius > 0 { return :hole(Cells.units(radius), wanted) }
+  if dot.is_pinned { return :left_out(:duplicate) }
+  :left_out(if limit < tooling.drills[0] { :at_edge } else { :crowded })
 }
 
 // Returns the largest radius that keeps the margin and is no more than the dot wants. It's 0 or
 // less if there's none.
 fn limit_of(picture: Picture, point: Point, wanted: Cells?, margin: Cells) -> Cells {
+  proved require margin >= 0 and (wanted else 0) >= 0
+  claim result <= (wanted else 0)
+  claim every radius in 1..(wanted else 0).units + 1 {
+    stays_inside(picture, point, radius + margin.units) == (radius <= result.units)
+  }
+
   radius = wanted else return 0
+  proof no_wider_than_a_grid(picture, point)
   Cells.units(clearance(picture, point, radius.units.saturating_add(margin.units))) - margin
 }
 
 // Gives a hole to the first pin in each place, and returns those pins in order.
 fn drill_pins(edit sheet: Sheet, dots: [Dot], limits: [Cells], drill: Cells) -> List<Int>
     fails PinDoesNotFit {
+  proved require drill > 0
+    and limits.size == dots.size
+    and sheet.places == dots.map(dot => dot.point)
+  proved require every radius in sheet.radii { radius == 0 }
+  claim sheet.gap == old sheet.gap and sheet.places == old sheet.places
+  claim succeeds == first_pins_fit(dots, limits, drill, sheet.gap, dots.size)
+  claim if succeeds { has_pin_holes(sheet, dots, drill, dots.size) }
+  claim if succeeds {
+    every index in result { is_first_pin(dots, index) }
+  }
+
   var pins = List<Int>(), taken = Set<Point>()
   for index, dot in dots {
+    invariant sheet.gap == old sheet.gap and sheet.places == old sheet.places
+    invariant first_pins_fit(dots, limits, drill, sheet.gap, index)
+    invariant has_pin_holes(sheet, dots, drill, index)
+    invariant every place: Point {
+      taken.has(place) == any at in 0..index { dots[at].is_pinned and dots[at].point == place }
+    }
+
+    invariant every pin in pins { is_first_pin(dots, pin) }
+
     point = dot.point
+    prove is_first_pin(dots, index) == (dot.is_pinned and not taken.has(point))
     if not dot.is_pinned or taken.has(point) { continue }
     if drill > limits[index] { fail PinDoesNotFit { index, point, reason: :at_edge } }
     if not sheet.drill(index, drill.units) { fail PinDoesNotFit { index, point, reason: :crowded } }
@@ -77,17 +124,56 @@ fn drill_pins(edit sheet: Sheet, dots: [Dot], limits: [Cells], drill: Cells) -> 
 // Lists the free dots from the largest share down. A tie goes to the leftmost, the topmost and then
 // the first.
 fn free_turns(dots: [Dot]) -> List<Int> {
+  claim every index in result { 0 <= index < dots.size and not dots[index].is_pinned }
+  claim every index, dot in dots { dot.is_pinned or result.has(index) }
+
   var turns = List.filled_by(dots.size, index => index)
   turns.retain(index => not dots[index].is_pinned)
   turns.sort_by(index => (-dots[index].share, dots[index].point.x, dots[index].point.y))
   turns
 }
 
+// Offers each drill to each dot in turn, from small to large. A dot drops out at the first drill
+// that it can't have, since there's never more room later.
+fn drill_in_turn(edit sheet: Sheet, turns: [Int], limits: [Cells], drills: [Cells]) {
+  proved require drills.size > 0 and every drill in drills { drill >= drills[0] > 0 }
+  proved require can_take_turns(sheet, turns, limits)
+  claim only_grew(old sheet, sheet, turns, limits, drills)
+  claim every index in turns { had_offer(sheet, index, limits, drills[0]) }
+
+  var growing = take_turns(edit sheet, turns, limits, drills[0])
+  spec started = sheet
+  give_head_starts(edit sheet, growing, limits, drills)
+  for drill in drills[1..] {
+    invariant only_grew(started, sheet, turns, limits, drills)
+    invariant every index in growing { turns.has(index) }
+
+    growing = take_turns(edit sheet, growing, limits, drill)
+  }
+
+  prove every index in turns { had_offer(sheet, index, limits, drills[0]) } by {
+    offer_stands(started, sheet, index, limits, drills[0])
+  }
+}
+
 // Offers one drill to each dot in turn, and returns those that got it.
 fn take_turns(edit sheet: Sheet, turns: [Int], limits: [Cells], drill: Cells) -> List<Int> {
+  proved require drill > 0 and can_take_turns(sheet, turns, limits)
+  claim only_grew(old sheet, sheet, turns, limits, [drill])
+  claim every index in turns { had_offer(sheet, index, limits, drill) }
+  claim every index in result { turns.has(index) and drill <= limits[index] }
+
   var drilled = List<Int>()
-  for index in turns {
+  for at, index in turns {
+    invariant only_grew(old sheet, sheet, turns, limits, [drill])
+    invariant every done in turns[..at] { had_offer(sheet, done, limits, drill) }
+    invariant every done in drilled { turns.has(done) and drill <= limits[done] }
+
+    spec before = sheet
     if drill <= limits[index] and sheet.drill(index, drill.units) { drilled.push(index) }
+    prove every done in turns[..at] { had_offer(sheet, done, limits, drill) } by {
+      offer_stands(before, sheet, done, limits, drill)
+    }
   }
 
   drilled
@@ -96,6 +182,10 @@ fn take_turns(edit sheet: Sheet, turns: [Int], limits: [Cells], drill: Cells) ->
 // Saves time when there are many drills, and never changes the outcome. Holes that all have the
 // smallest drill can't hinder each other until they're halfway there, so each skips to that drill.
 fn give_head_starts(edit sheet: Sheet, turns: [Int], limits: [Cells], drills: [Cells]) {
+  proved require drills.size > 0 and can_take_turns(sheet, turns, limits)
+  proved require every index in turns { drills[0] <= limits[index] }
+  claim only_grew(old sheet, sheet, turns, limits, drills)
+
   starts = turns.map(index => {
     // Another hole may grow as much as this one, so this needs room to grow twice as much.
     last = drills[1..].partition_point(drill => {
@@ -105,7 +195,10 @@ fn give_head_starts(edit sheet: Sheet, turns: [Int], limits: [Cells], drills: [C
     drills[last]
   })
 
+  prove every at, start in starts { drills.has(start) and start <= limits[turns[at]] }
   for at, index in turns {
+    invariant only_grew(old sheet, sheet, turns, limits, drills)
+
     if not sheet.drill(index, starts[at].units) { panic("two head starts can't meet") }
   }
 }
