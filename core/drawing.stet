@@ -1,6 +1,6 @@
 // A picture, and the dots that share it out.
 
-import ./cutting { PinDoesNotFit }
+import ./cutting { PinDoesNotFit, pins_fit }
 import ./dot { Dot, only_pins_coincide, pins, same_places }
 import ./fate { Fate, inherited, is_lawful, lawful_outcome, outcome, successors }
 import ./nearest { Run }
@@ -187,6 +187,17 @@ pub fn Drawing.settle(edit self, max_rounds: Size = 500) -> Bool {
 // Returns the holes that this tooling can cut for the dots as they are now, settled or not. There's
 // no plan if a pin's hole doesn't fit.
 pub fn Drawing.cutting_plan(self, tooling: Tooling) -> Plan fails PinDoesNotFit {
+  claim succeeds == pins_fit(@picture, @dots, tooling)
+  claim if succeeds {
+    result.can_be_cut(@picture, tooling) and result.has_every_pin(@dots)
+  }
+
+  claim if succeeds {
+    result.lists_each_once(@dots) and result.total() == @picture.total()
+  }
+
+  claim if succeeds { result.gives_true_reasons(@picture, tooling) }
+
   make_plan(@picture, @dots, tooling)
 }
 

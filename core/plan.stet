@@ -2,10 +2,14 @@
 
 import json { Json }
 import math { pi }
-import ./cutting { PinDoesNotFit, Reason, cuts }
+import ./clearance { stays_inside }
+import ./cutting {
+  Cut, PinDoesNotFit, Reason, cuts, has_first_pin, is_fair, is_first_pin, pins_fit,
+}
 import ./dot { Dot }
 import ./picture { Picture }
 import ./point { Cells, Point }
+import ./sheet { are_apart }
 import ./tooling { Tooling }
 
 // Each index is a dot's place among the drawing's dots.
@@ -35,16 +39,94 @@ pub data Plan {
 
 pub Plan is Json
 
+// Says that each hole is of a drill that the machine has for it, and keeps the margin and the gap.
+internal spec fn Plan.can_be_cut(self, picture: Picture, tooling: Tooling) -> Bool {
+  every at, hole in @holes {
+    tooling.offers(hole.radius, hole.is_pinned)
+      and hole.radius <= hole.wanted
+      and stays_inside(picture, hole.point, hole.radius.units + tooling.margin.units)
+      and every other in @holes[..at] {
+        are_apart(
+          hole.point,
+          other.point,
+          hole.radius.units + tooling.gap.units + other.radius.units,
+        )
+      }
+  }
+}
+
+internal spec fn Plan.has_every_pin(self, dots: [Dot]) -> Bool {
+  every dot in dots {
+    if dot.is_pinned {
+      any hole in @holes { hole.is_pinned and hole.point == dot.point }
+    }
+  }
+}
+
+// Says that the two lists have each dot once, in order and just as it is, and nothing else.
+internal spec fn Plan.lists_each_once(self, dots: [Dot]) -> Bool {
+  lists_first(@holes, @left_out, dots, dots.size)
+}
+
+spec fn lists_first(holes: [Hole], left_out: [LeftOut], dots: [Dot], count: Int) -> Bool {
+  count <= dots.size
+    and (every index in 0..count {
+      holes.count(hole => hole.index == index) + left_out.count(dot => dot.index == index) == 1
+    })
+    and (every at, hole in holes {
+      0 <= hole.index < count
+        and hole.point == dots[hole.index].point
+        and hole.share == dots[hole.index].share
+        and hole.is_pinned == dots[hole.index].is_pinned
+        and every earlier in holes[..at] { earlier.index < hole.index }
+    })
+    and every at, dot in left_out {
+      0 <= dot.index < count
+        and dot.point == dots[dot.index].point
+        and dot.share == dots[dot.index].share
+        and every earlier in left_out[..at] { earlier.index < dot.index }
+    }
+}
+
+internal spec fn Plan.total(self) -> Int {
+  @holes.sum(hole => hole.share) + @left_out.sum(dot => dot.share)
+}
+
+// Says that a dot is at the edge or crowded only if the smallest drill really doesn't fit there.
+internal spec fn Plan.gives_true_reasons(self, picture: Picture, tooling: Tooling) -> Bool {
+  smallest = tooling.drills[0].units
+  every dot in @left_out {
+    keeps_margin = stays_inside(picture, dot.point, smallest + tooling.margin.units)
+    (if dot.reason is :at_edge { not keeps_margin })
+      and if dot.reason is :crowded {
+        keeps_margin and any hole in @holes {
+          not are_apart(dot.point, hole.point, smallest + tooling.gap.units + hole.radius.units)
+        }
+      }
+  }
+}
+
 pub fn make_plan(picture: Picture, dots: [Dot], tooling: Tooling) -> Plan fails PinDoesNotFit {
   proved require every dot in dots { picture.contains(dot.point) }
+  claim succeeds == pins_fit(picture, dots, tooling)
+  claim if succeeds {
+    result.can_be_cut(picture, tooling) and result.has_every_pin(dots)
+  }
 
-  var holes = List<Hole>(), left_out = List<LeftOut>()
-  for index, cut in cuts(picture, dots, tooling) {
-    Dot { point, share, is_pinned, .. } = dots[index]
-    match cut {
-      :hole(radius, wanted) => holes.push(Hole { index, point, share, is_pinned, radius, wanted })
-      :left_out(reason) => left_out.push(LeftOut { index, point, share, reason })
+  claim if succeeds {
+    result.lists_each_once(dots) and result.total() == dots.sum(dot => dot.share)
+  }
+
+  claim if succeeds { result.gives_true_reasons(picture, tooling) }
+
+  all = cuts(picture, dots, tooling)
+  (holes, left_out) = listed(dots, all)
+  prove every index, dot in dots {
+    if dot.is_pinned {
+      any hole in holes { hole.is_pinned and hole.point == dot.point }
     }
+  } by {
+    if dot.is_pinned { has_first_pin(dots, index) }
   }
 
   drills = count_drills(holes)
@@ -52,6 +134,40 @@ pub fn make_plan(picture: Picture, dots: [Dot], tooling: Tooling) -> Plan fails 
   open_area = coverage(holes.map(hole => F64(hole.radius)), cell_count)
   dot_area = coverage(dots.map(dot => dot.radius), cell_count)
   Plan { holes, left_out, drills, open_area, dot_area }
+}
+
+fn listed(dots: [Dot], all: [Cut]) -> (List<Hole>, List<LeftOut>) {
+  proved require all.size == dots.size
+  claim lists_first(result.0, result.1, dots, dots.size)
+    and follows(result.0, result.1, all, dots.size)
+  claim result.0.sum(hole => hole.share) + result.1.sum(dot => dot.share)
+    == dots.sum(dot => dot.share)
+
+  var holes = List<Hole>(), left_out = List<LeftOut>()
+  for index, cut in all {
+    invariant lists_first(holes, left_out, dots, index) and follows(holes, left_out, all, index)
+    invariant holes.sum(hole => hole.share) + left_out.sum(dot => dot.share)
+      == dots[..index].sum(dot => dot.share)
+
+    Dot { point, share, is_pinned, .. } = dots[index]
+    match cut {
+      :hole(radius, wanted) => holes.push(Hole { index, point, share, is_pinned, radius, wanted })
+      :left_out(reason) => left_out.push(LeftOut { index, point, share, reason })
+    }
+  }
+
+  (holes, left_out)
+}
+
+// Says that the lists agree with the first count cuts.
+spec fn follows(holes: [Hole], left_out: [LeftOut], all: [Cut], count: Int) -> Bool {
+  (every hole in holes { all.get(hole.index) == Cut.hole(hole.radius, hole.wanted) })
+    and (every dot in left_out { all.get(dot.index) == Cut.left_out(dot.reason) })
+    and every index, cut in all {
+      if index < count and cut is :hole(_, _) {
+        any hole in holes { hole.index == index }
+      }
+    }
 }
 
 fn count_drills(holes: [Hole]) -> List<DrillCount> {
