@@ -136,6 +136,9 @@ fn count_cells(width: Int, height: Int) -> Int fails PictureError {
 }
 
 fn find_open_rows(edges: [List<Int>]) -> List<Int> {
+  claim every row in result { 0 <= row < edges.size and not edges[row].is_empty() }
+  claim every row, columns in edges { columns.is_empty() or result.has(row) }
+
   var open_rows = List<Int>()
   for row, columns in edges {
     if not columns.is_empty() { open_rows.push(row) }
