@@ -9,6 +9,8 @@ pub spec fn stays_inside(picture: Picture, point: Point, radius: Int) -> Bool {
 }
 
 spec fn clears_row(picture: Picture, point: Point, radius: Int, row: Int) -> Bool {
+  opaque
+
   every column: Int {
     picture.is_open(column, row) or clears_cell(point, radius, column, row)
   }
@@ -29,7 +31,14 @@ pub proof fn no_wider_than_a_grid(picture: Picture, point: Point) {
     radius < max_side * units_per_cell or not stays_inside(picture, point, radius)
   } by {
     prove radius < max_side * units_per_cell or not clears_cell(point, radius, -1, point.row())
-    prove radius < max_side * units_per_cell or not clears_row(picture, point, radius, point.row())
+  }
+}
+
+proof fn far_rows_are_clear(picture: Picture, point: Point) {
+  claim every row: Int {
+    every radius: Int {
+      radius > offset(point.y.units, row) or clears_row(picture, point, radius, row)
+    }
   }
 }
 
@@ -43,10 +52,13 @@ pub fn clearance(picture: Picture, point: Point, limit: Int) -> Int {
   // Each loop ends at the latest in the first row beyond the grid.
   var radius = min(limit, max_side * units_per_cell), row = point.row()
   proof no_wider_than_a_grid(picture, point)
+  proof far_rows_are_clear(picture, point)
   while distance_to_line(point.y.units, row) < radius {
-    invariant 0 <= radius <= limit and row <= point.row()
+    // Any larger disc has met a cell outside the mask, and no other meets one in the rows so far.
     invariant every reach in radius + 1..limit + 1 { not stays_inside(picture, point, reach) }
-    invariant every done in row + 1..point.row() + 1 { clears_row(picture, point, radius, done) }
+    invariant every reach in 0..radius + 1 {
+      every done in row + 1..point.row() + 1 { clears_row(picture, point, reach, done) }
+    }
 
     radius = narrowed(picture, point, row, radius)
     row -= 1
@@ -56,8 +68,8 @@ pub fn clearance(picture: Picture, point: Point, limit: Int) -> Int {
   while distance_to_line(point.y.units, row) < radius {
     invariant 0 <= radius <= limit and row > point.row()
     invariant every reach in radius + 1..limit + 1 { not stays_inside(picture, point, reach) }
-    invariant every done: Int {
-      if done < row { clears_row(picture, point, radius, done) }
+    invariant every reach in 0..radius + 1 {
+      every done: Int { done >= row or clears_row(picture, point, reach, done) }
     }
 
     radius = narrowed(picture, point, row, radius)
@@ -79,8 +91,6 @@ fn narrowed(picture: Picture, point: Point, row: Int, radius: Int) -> Int {
   squared = across * across + down * down
   prove every reach in 0..radius + 1 {
     clears_row(picture, point, reach, row) == (reach * reach <= squared)
-  } by {
-    prove clears_cell(point, reach, column, row) == (reach * reach <= squared)
   }
 
   if squared < radius * radius { squared.isqrt() } else { radius }

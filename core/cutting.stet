@@ -40,7 +40,6 @@ pub fn cuts(picture: Picture, dots: [Dot], tooling: Tooling) -> List<Cut> fails 
     limit_of(picture, dots[index].point, wants[index], tooling.margin)
   })
 
-  prove are_limits(picture, dots, tooling, wants, limits)
   proof first_pins_decide(picture, dots, tooling, wants, limits)
 
   places = dots.map(dot => dot.point)
@@ -100,14 +99,11 @@ fn drill_pins(edit sheet: Sheet, dots: [Dot], limits: [Cells], drill: Cells) -> 
 
   var pins = List<Int>(), taken = Set<Point>()
   for index, dot in dots {
-    invariant sheet.gap == old sheet.gap and sheet.places == old sheet.places
     invariant first_pins_fit(dots, limits, drill, sheet.gap, index)
     invariant has_pin_holes(sheet, dots, drill, index)
     invariant every place: Point {
       taken.has(place) == any at in 0..index { dots[at].is_pinned and dots[at].point == place }
     }
-
-    invariant every pin in pins { is_first_pin(dots, pin) }
 
     point = dot.point
     prove is_first_pin(dots, index) == (dot.is_pinned and not taken.has(point))
@@ -145,7 +141,6 @@ fn drill_in_turn(edit sheet: Sheet, turns: [Int], limits: [Cells], drills: [Cell
   spec started = sheet
   give_head_starts(edit sheet, growing, limits, drills)
   for drill in drills[1..] {
-    invariant only_grew(started, sheet, turns, limits, drills)
     invariant every index in growing { turns.has(index) }
 
     growing = take_turns(edit sheet, growing, limits, drill)
@@ -165,10 +160,6 @@ fn take_turns(edit sheet: Sheet, turns: [Int], limits: [Cells], drill: Cells) ->
 
   var drilled = List<Int>()
   for at, index in turns {
-    invariant only_grew(old sheet, sheet, turns, limits, [drill])
-    invariant every done in turns[..at] { had_offer(sheet, done, limits, drill) }
-    invariant every done in drilled { turns.has(done) and drill <= limits[done] }
-
     spec before = sheet
     if drill <= limits[index] and sheet.drill(index, drill.units) { drilled.push(index) }
     prove every done in turns[..at] { had_offer(sheet, done, limits, drill) } by {
@@ -195,10 +186,7 @@ fn give_head_starts(edit sheet: Sheet, turns: [Int], limits: [Cells], drills: [C
     drills[last]
   })
 
-  prove every at, start in starts { drills.has(start) and start <= limits[turns[at]] }
   for at, index in turns {
-    invariant only_grew(old sheet, sheet, turns, limits, drills)
-
     if not sheet.drill(index, starts[at].units) { panic("two head starts can't meet") }
   }
 }

@@ -129,10 +129,6 @@ proof fn offer_stands(before: Sheet, after: Sheet, index: Int, limits: [Cells], 
   require after.gap == before.gap, after.places == before.places
   require every at, radius in before.radii { radius <= after.radii[at] }
   claim had_offer(after, index, limits, drill)
-
-  prove every other in 0..before.radii.size {
-    if after.clears(index, drill.units, other) { before.clears(index, drill.units, other) }
-  }
 }
 
 // Says that each dot wants a drill of the machine's, and that its limit is what the margin leaves.
@@ -179,8 +175,6 @@ proof fn first_pins_decide(
     if dot.is_pinned {
       any first in 0..index + 1 { is_first_pin(dots, first) and dots[first].point == dot.point }
     }
-  } by {
-    if dot.is_pinned { has_first_pin(dots, index) }
   }
 }
 
@@ -222,10 +216,6 @@ proof fn finished_is_fair(
 
   claim is_fair(picture, dots, tooling, cuts, index)
 
-  prove every at, cut in cuts {
-    sheet.radii[at] == if cut is :hole(radius, _) { radius.units } else { 0 }
-  }
-
   for_gap = if sheet.radii[index] > 0 { sheet.radii[index] } else { tooling.drills[0].units }
   prove every other, cut in cuts {
     sheet.clears(index, for_gap, other)
@@ -233,6 +223,4 @@ proof fn finished_is_fair(
         are_apart(dots[index].point, dots[other].point, for_gap + tooling.gap.units + size.units)
       }
   }
-
-  prove keeps_gap(dots, tooling, cuts, index, for_gap) == sheet.has_room(index, for_gap)
 }

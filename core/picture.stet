@@ -282,10 +282,6 @@ internal fn Picture.stretch_at(self, column: Int, row: Int) -> Span? {
 
   if not (0 <= column < @width and 0 <= row < @height) { return none }
   line = @mask[row * @width..(row + 1) * @width]
-  prove every cell: Int {
-    @is_open(cell, row) == (0 <= cell < line.size and line[cell])
-  }
-
   if not line[column] { return none }
   Span {
     row,
@@ -302,7 +298,6 @@ fn first_of(line: [Bool], edges: [Int], column: Int) -> Int {
 
   if column == 0 or not line[column - 1] { return column }
   first = edges[edges.partition_point(edge => edge < column) - 1]
-  prove every inner in first + 1..column { not is_end(line, inner) }
   proof unbroken(line, first, column)
   first
 }
@@ -314,7 +309,6 @@ fn last_of(line: [Bool], edges: [Int], column: Int) -> Int {
 
   if column == line.size - 1 or not line[column + 1] { return column }
   last = edges[edges.partition_point(edge => edge <= column)]
-  prove every inner in column + 1..last { not is_end(line, inner) }
   proof unbroken(line, column, last)
   last
 }

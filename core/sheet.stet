@@ -93,8 +93,6 @@ fn add_to_block(edit tiles: List<List<List<Int>>>, block: Block, index: Int) {
   claim adds(old tiles, tiles, index, block, block.left, block.bottom)
 
   for row in block.top..block.bottom {
-    invariant adds(old tiles, tiles, index, block, block.left, row)
-
     for column in block.left..block.right {
       invariant adds(old tiles, tiles, index, block, column, row)
 

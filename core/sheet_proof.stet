@@ -85,13 +85,10 @@ proof fn Sheet.clears_if_searched(
   if not @clears(index, radius, other) {
     (place, center, size) = (@places[index], @places[other], @radii[other])
     close_along_both(place, center, radius + @gap + size)
+
+    // The hole's square and the one that was searched have a column in common, and a row.
     shares_tile(@tile_side, place.x.units, reach, center.x.units, size, @width)
     shares_tile(@tile_side, place.y.units, reach, center.y.units, size, @height)
-    column = common_tile(@tile_side, place.x.units, center.x.units, size)
-    row = common_tile(@tile_side, place.y.units, center.y.units, size)
-    prove @touches(other, column, row) and @is_near(index, reach, column, row)
-    prove lists(@tiles, column, row, other)
-      and block.has_passed(column, row, block.left, block.bottom)
   }
 }
 
