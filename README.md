@@ -1,5 +1,5 @@
 # stipple
-A Stet package that grows a stipple drawing from a grid of densities, for dot maps, pen portraits and perforated panels. Each round gives every cell to its nearest dot, moves the dots toward the weighted centers of their shares, splits those that hold too much and removes those that hold too little.
+A Stet package that grows a stipple drawing from a grid of densities, for dot maps, pen portraits and perforated panels. Each round gives every cell to its nearest dot, moves the dots toward the weighted centers of their shares, splits those that hold too much and removes those that hold too little. For a panel, it also turns the dots into a [plan that can be cut](#cutting-a-panel).
 
 Add it to your project with `stet add PATH/TO/THIS/FOLDER local/stipple`, and then:
 
@@ -37,6 +37,8 @@ demo/main.stet draws a shaded ball, moves the light, and prints both drawings:
 | `drawing.step()` | Runs one round, and says whether each dot stayed, moved, split or was removed. |
 | `drawing.set_picture(picture)` | Swaps the picture and keeps the dots. See below for which of them then move. |
 | `drawing.dots` | Has each dot's `point`, `radius`, `share` and `is_pinned`. Dots can be saved as JSON. |
+| `Tooling.new(drills, gap, margin, pin_drill: …)` | Says what a machine can cut. It fails with a `ToolingError` if there are no drills, a radius is 0 or less, or the gap or margin is negative. |
+| `drawing.cutting_plan(tooling)` | Returns the holes for the dots as they are now, and changes nothing. It fails with `PinDoesNotFit`, which has the pin's `index`, `point` and `reason`. |
 
 | Setting | Default | What it is |
 |-|-|-|
@@ -57,6 +59,57 @@ Positions are exact decimals with two places, measured in cells, so the middle o
 
 With 100,000 dots on 12 million cells, a round takes about 0.1 seconds on one core. Rows cost more than columns, so a very thin strip is faster on its side. Most pictures settle in 30 to 100 rounds, though dot maps and thin lines often use up their patience.
 
+## Cutting a panel
+A drawing's dots come in every size, and may touch each other or the edge. A cutting plan gives each one a hole of a drill that you have, with enough metal around it, or says why it has none.
+
+```stet
+import json
+import local/stipple { Dot, Drawing, Picture, Point, Settings, Tooling }
+
+fn main() {
+  // A panel of 500 by 300 cells that darkens to the right, with a round window and two bolts.
+  densities = List.filled_by(500 * 300, cell => 20 + 47 * (cell % 500) / 100)
+  mask = List.filled_by(500 * 300, cell => {
+    (cell % 500 - 380).pow(2) + (cell / 500 - 150).pow(2) >= 45 * 45
+  })
+
+  picture = Picture.new(500, 300, densities, mask)
+  bolts = [Dot.pinned(Point { x: 25, y: 25 }), Dot.pinned(Point { x: 475, y: 25 })]
+
+  var drawing = Drawing.new(picture, Settings.new(amount: 14_000, radius: 3.1), from: bolts)
+  if not drawing.settle() { Log.line("the dots are still moving") }
+
+  tooling = Tooling.new(drills: [1.5, 2, 2.5, 3, 3.5], gap: 1.5, margin: 2, pin_drill: 4)
+  plan = drawing.cutting_plan(tooling)
+  for drill in plan.drills { Log.line("{drill.count} holes of radius {drill.radius}") }
+  Log.line("{plan.left_out.count(dot => dot.reason is :crowded)} dots are crowded")
+  Log.line("the open area is {plan.open_area.to_fixed(4)}, beside {plan.dot_area.to_fixed(4)}")
+  Console.print(json.encode(plan))
+}
+```
+
+Of its 1,376 dots, 1,336 get a hole and 40 are at the edge. The open area is 0.2490, beside 0.2891.
+
+Lengths are in cells, exact to two places, and drills are radii. `gap` is the least metal between two holes' rims. `margin` is the least between a rim and anything outside the mask or the grid. `pin_drill` is optional, and is the size of every pin's hole.
+
+Each dot wants the drill that's nearest to its radius. Pins take their turns first, and then the free dots from the largest share down. Each gets the smallest drill if that fits, and then the holes grow in turn, one drill at a time, toward what they want. If a pin's hole doesn't fit, there's no plan. NOTES.md has the rules in full.
+
+| A plan's field | What it has |
+|-|-|
+| `holes` | Each hole's `index`, `point`, `share` and `is_pinned`, which are its dot's, its `radius`, and the radius that it `wanted`. They're in the dots' order. |
+| `left_out` | Each other dot's `index`, `point`, `share` and `reason`, in order. The reason is `too_small` (at most half the smallest drill), `at_edge`, `crowded` or `duplicate` (a later pin in the very same place). |
+| `drills` | Each `radius` that's used, from small to large, with its `count` of holes. |
+| `open_area`, `dot_area` | The holes' total area as a fraction of the mask's, and the same for all the dots' own sizes. |
+
+**When dark areas are crowded,** their dots are too close together for your drills, so they lose holes and come out too light. Dots there are about √(`amount` / density) cells apart, and two holes need twice the smallest drill plus the gap. Aim for a quarter more than that, since the spacing is uneven. With an `amount` of 4,000, the panel above has 1,317 crowded dots. To mend that:
+- **Raise `amount`,** and settle a new drawing, which has fewer dots that are further apart. To keep the same tone, multiply `radius` by the square root of the same factor. At 8,000, only 7 dots are crowded.
+- Or add a smaller drill, or narrow the gap, which only takes a new plan.
+- Or lighten the darkest part of the picture.
+
+Lowering `radius` doesn't make room for a crowded dot, since every hole starts at the smallest drill anyway. It does help when dark areas keep their holes, but those are smaller than they `wanted`, and `open_area` falls well short of `dot_area`.
+
+With 100,000 dots on 12 million cells, a plan takes about as long as one or two rounds, or about ten with a very wide margin or thousands of drills.
+
 ## What's proved
 These hold for every drawing, from the moment it's made and after each call that returns:
 - The shares add up to exactly the total of the densities that you gave inside the mask.
@@ -71,10 +124,19 @@ These hold for every drawing, from the moment it's made and after each call that
 - `settle` does just what repeated calls of `step` would. It returns true at the first round in which every dot stays, and false only after `max_rounds` rounds without one.
 - A dot's size is always worked out from the share that it has now. The formula itself is only tested.
 
+These hold for every cutting plan that's returned, whether or not the drawing has settled:
+- No two holes are closer than the gap, and no hole is closer than the margin to a cell outside the mask, or to anything beyond the grid.
+- Every pin has a hole exactly in its place. A plan is refused just when a pin's first hole would break the margin, or the gap to a pin in another place.
+- Each dot is listed exactly once, in order, with its own place and share, and the listed shares add up to exactly the total density inside the mask.
+- Each hole is of a drill that you gave, and no larger than its `wanted`. With a pin drill, each pin's hole is of that one.
+- A dot is at the edge only if the smallest drill would break the margin there. It's crowded only if that would keep the margin, but break the gap to one of the plan's holes.
+
 These are only tested:
 - That dots move to their centers, that they do split, that drawings settle and stay settled, and that the number of dots follows the shading.
 - That a starved dot goes just when its neighbors have room for its share, unless it's the heaviest or is waiting for one of them.
 - That a free dot outside a new mask lands in the mask's *nearest* cell.
 - That a change at one end leaves the dots at the other, on flat gray, a ramp and a dot map.
 - That a dot's area is in proportion to its share, and that a radius which is accepted gives only finite sizes.
+- The rest of a plan: which drill a dot wants, which dots are too small, the order of turns, how far each hole grows, which pin a refusal names, the counts and open areas, and that it reads back from JSON. Plans are compared with a plain model that tries every hole and every cell.
+- That a plan for 100,000 dots on 12 million cells takes no longer than settling them.
 - That no call panics. Indexes and arithmetic are checked at run time, as is the place of each dot that a split makes.

@@ -169,20 +169,36 @@ test "a plan is saved as JSON, and reads back" {
   expect json.decode<Plan>(json.encode(plan)) == plan
 }
 
-test "the owner's panel can be cut with five drills and a pin drill" {
+fn owners_panel(settings: Settings) -> Drawing {
   var scene = Scene.of(500, 300, (column, _) => 20 + 47 * column / 100)
   for cell, edit is_inside in scene.mask {
     is_inside = (cell % 500 - 380).pow(2) + (cell / 500 - 150).pow(2) >= 2025
   }
 
-  settings = Settings.new(14_000, radius: 3.1)
   var drawing = Drawing.new(scene.picture(), settings, [pin(25, 25), pin(475, 25)])
-  expect drawing.settle() and drawing.dots.size == 1376
+  expect drawing.settle()
+  drawing
+}
+
+fn owners_tooling() -> Tooling {
+  Tooling.new([1.5, 2, 2.5, 3, 3.5], gap: 1.5, margin: 2, pin_drill: 4)
+}
+
+test "the owner's panel can be cut with five drills and a pin drill" {
+  drawing = owners_panel(Settings.new(14_000, radius: 3.1))
+  expect drawing.dots.size == 1376
 
   before = (copy drawing.dots, drawing.rounds)
-  plan = drawing.cutting_plan(Tooling.new([1.5, 2, 2.5, 3, 3.5], gap: 1.5, margin: 2, pin_drill: 4))
+  plan = drawing.cutting_plan(owners_tooling())
   expect counts(plan) == [(1.5, 37), (2, 48), (2.5, 185), (3, 957), (3.5, 107), (4, 2)]
   expect plan.left_out.map(dot => dot.reason) == List.filled(40, Reason.at_edge)
   expect areas(plan) == "0.2490 beside 0.2891"
   expect (drawing.dots, drawing.rounds) == before
+}
+
+test "a larger amount mends crowding and a smaller radius doesn't, as the README says" {
+  set_time_limit(120s)
+  (amount, radius, crowded) = each((4000, 1.66, 1317), (4000, 1.2, 1317), (8000, 2.35, 7))
+  plan = owners_panel(Settings.new(amount, radius)).cutting_plan(owners_tooling())
+  expect plan.left_out.count(dot => dot.reason is :crowded) == crowded
 }
