@@ -1,5 +1,9 @@
 # Notes
 
+## Open questions
+- **What should become of a pin that's between the machine's stops?** Rounding its hole would break rule 10, and leaving it there would break rule 13. So there's no plan, and the refusal names the pin. If you'd rather have its hole moved, rule 10 has to change.
+- **May the increment move into `Tooling.new`?** It's given beside the tooling, to `rounded_cutting_plan`, so that every program without one still compiles. Inside the tooling, its two refusals would be new cases of `ToolingError` and `Reason`, and a program that matches all of either's cases would need another arm.
+
 ## Rules that must always hold
 1. My dots' shares add up to exactly the total density inside the mask.
 2. A dot's share is the density of the cells that are nearest to it.
@@ -13,6 +17,8 @@
 10. Every pin has a hole exactly where I put it, or there's no plan.
 11. A plan lists each dot exactly once, so the listed shares add up to exactly the total density inside the mask.
 12. Asking for a plan changes nothing in the drawing.
+13. With an increment, the x and y of every hole in a plan are whole multiples of it.
+14. Without one, every hole is exactly on its dot, and the rules of an increment make no difference to the plan.
 
 ## Other rules
 - A cell belongs to the dot nearest to its middle, even across a gap in the mask. A tie goes to the leftmost dot and then the topmost, pinned or not.
@@ -41,9 +47,16 @@
 - A dot wants the drill that's nearest to its radius, rounded half up to two places, or the smaller on a tie. The radius is rounded as it prints, so 1.255 becomes 1.26.
 - A free dot whose rounded radius is at most half the smallest drill is too small. The pin drill doesn't count as a drill for that. A pin is never too small.
 - Pins take their turns first, in order. Free dots follow from the largest share down, and a tie goes to the leftmost, the topmost and then the first.
-- Each dot in turn gets the smallest drill, centered on it. If that breaks the margin it's at the edge, and otherwise if it breaks the gap it's crowded. Then for each larger drill, from small to large, each hole in turn grows to it if it fits and the dot wants that much.
+- Each dot in turn gets the smallest drill, at its hole's place. If that breaks the margin it's at the edge, and otherwise if it breaks the gap it's crowded. Then for each larger drill, from small to large, each hole in turn grows to it if it fits and the dot wants that much.
 - With a pin drill, every pin has that size from the start, and never grows.
 - A pin whose first hole doesn't fit refuses the plan. The first such pin is named by its index among all the drawing's dots.
 - Of pins in the very same place, the first gets the hole and the others are duplicates.
 - A dot that's left out keeps its share. Its neighbors don't grow to make up for it.
 - The open area of the dots' own sizes counts every dot, with or without a hole, at its unrounded radius. Overlaps count twice, so it can be above 1. Both open areas are 0 for an empty mask.
+
+## Rules of an increment
+- An increment of 0 or less is refused. A fault in the tooling is named before that, and a pin's after it.
+- A hole's place is its dot's, with x and y each rounded to the nearest whole multiple of the increment, counted from (0, 0). Exactly halfway goes to the larger.
+- The gap and the margin are judged at the rounded places. A dot whose place is outside the mask or off the grid is at the edge, and one whose place already has a hole is crowded, unless it's too small. No other place is tried.
+- A dot's index, share, wanted drill and turn are as they are without an increment, so a tie in turns goes by the dots' own places. A dot without a hole is listed at its own place.
+- A pin whose x or y isn't a whole multiple refuses the plan, and the first such pin is named. A pin that doesn't fit where it is gets named before that, just as without an increment.
