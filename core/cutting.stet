@@ -26,24 +26,27 @@ pub PinDoesNotFit is Shown {
   }
 }
 
-// Returns what becomes of each dot.
-pub fn cuts(picture: Picture, dots: [Dot], tooling: Tooling) -> List<Cut> fails PinDoesNotFit {
+// Returns what becomes of each dot. Its place is where its hole would go, or none off the grid.
+pub fn cuts(picture: Picture, dots: [Dot], places: [Point?], tooling: Tooling) -> List<Cut>
+    fails PinDoesNotFit {
   proved require every dot in dots { picture.contains(dot.point) }
+  proved require are_places(picture, dots, places)
   claim succeeds == pins_fit(picture, dots, tooling)
   claim if succeeds { result.size == dots.size }
   claim if succeeds {
-    every index in 0..result.size { is_fair(picture, dots, tooling, result, index) }
+    every index in 0..result.size { is_fair(picture, dots, places, tooling, result, index) }
   }
 
   wants = dots.map(dot => tooling.wanted_by(dot))
   limits = List.filled_by(dots.size, index => {
-    limit_of(picture, dots[index].point, wants[index], tooling.margin)
+    limit_of(picture, places[index], wants[index], tooling.margin)
   })
 
-  proof first_pins_decide(picture, dots, tooling, wants, limits)
+  proof first_pins_decide(picture, dots, places, tooling, wants, limits)
 
-  places = dots.map(dot => dot.point)
-  var sheet = Sheet.new(picture.width, picture.height, places, tooling.gap.units)
+  // A dot without a place has a limit of 0, so its own point only fills its slot in the sheet.
+  points = List.filled_by(dots.size, index => places[index] else dots[index].point)
+  var sheet = Sheet.new(picture.width, picture.height, points, tooling.gap.units)
   pins = drill_pins(edit sheet, dots, limits, tooling.pin_drill else tooling.drills[0])
 
   turns = if tooling.pin_drill is none { pins + free_turns(dots) } else { free_turns(dots) }
@@ -53,9 +56,9 @@ pub fn cuts(picture: Picture, dots: [Dot], tooling: Tooling) -> List<Cut> fails 
     cut_of(dots[index], wants[index], limits[index], sheet.radii[index], tooling)
   })
 
-  prove is_finished(sheet, dots, tooling, limits)
-  prove every index in 0..dots.size { is_fair(picture, dots, tooling, all, index) } by {
-    finished_is_fair(picture, dots, tooling, wants, limits, sheet, all, index)
+  prove is_finished(sheet, dots, places, tooling, limits)
+  prove every index in 0..dots.size { is_fair(picture, dots, places, tooling, all, index) } by {
+    finished_is_fair(picture, dots, places, tooling, wants, limits, sheet, all, index)
   }
 
   all
@@ -71,14 +74,15 @@ fn cut_of(dot: Dot, want: Cells?, limit: Cells, radius: Int, tooling: Tooling) -
 
 // Returns the largest radius that keeps the margin and is no more than the dot wants. It's 0 or
 // less if there's none.
-fn limit_of(picture: Picture, point: Point, wanted: Cells?, margin: Cells) -> Cells {
+fn limit_of(picture: Picture, place: Point?, wanted: Cells?, margin: Cells) -> Cells {
   proved require margin >= 0 and (wanted else 0) >= 0
   claim result <= (wanted else 0)
   claim every radius in 1..(wanted else 0).units + 1 {
-    stays_inside(picture, point, radius + margin.units) == (radius <= result.units)
+    fits_mask(picture, place, radius + margin.units) == (radius <= result.units)
   }
 
   radius = wanted else return 0
+  point = place else return 0
   proof no_wider_than_a_grid(picture, point)
   Cells.units(clearance(picture, point, radius.units.saturating_add(margin.units))) - margin
 }
@@ -86,9 +90,8 @@ fn limit_of(picture: Picture, point: Point, wanted: Cells?, margin: Cells) -> Ce
 // Gives a hole to the first pin in each place, and returns those pins in order.
 fn drill_pins(edit sheet: Sheet, dots: [Dot], limits: [Cells], drill: Cells) -> List<Int>
     fails PinDoesNotFit {
-  proved require drill > 0
-    and limits.size == dots.size
-    and sheet.places == dots.map(dot => dot.point)
+  proved require drill > 0 and limits.size == dots.size and sheet.places.size == dots.size
+  proved require every index, dot in dots { not dot.is_pinned or sheet.places[index] == dot.point }
   proved require every radius in sheet.radii { radius == 0 }
   claim sheet.gap == old sheet.gap and sheet.places == old sheet.places
   claim succeeds == first_pins_fit(dots, limits, drill, sheet.gap, dots.size)

@@ -2,6 +2,21 @@
 
 part of cutting
 
+// Says that the places are on the grid, and that each pin's is its own.
+pub spec fn are_places(picture: Picture, dots: [Dot], places: [Point?]) -> Bool {
+  places.size == dots.size and every index, dot in dots {
+    (not dot.is_pinned or places[index] == dot.point)
+      and if places[index] is some(place) {
+        place.column() < picture.width and place.row() < picture.height
+      }
+  }
+}
+
+// Says that a place is on the grid, and that a disc around it stays inside the mask.
+pub spec fn fits_mask(picture: Picture, place: Point?, radius: Int) -> Bool {
+  place is some(point) and stays_inside(picture, point, radius)
+}
+
 // The radius of the hole that a pin starts with.
 pub spec fn pin_radius(tooling: Tooling) -> Int { (tooling.pin_drill else tooling.drills[0]).units }
 
@@ -29,33 +44,47 @@ pub spec fn is_first_pin(dots: [Dot], index: Int) -> Bool {
 pub spec fn is_fair(
   picture: Picture,
   dots: [Dot],
+  places: [Point?],
   tooling: Tooling,
   cuts: [Cut],
   index: Int,
 ) -> Bool {
-  if not (0 <= index < dots.size and cuts.size == dots.size) { return false }
+  if not (0 <= index < dots.size and cuts.size == dots.size and places.size == dots.size) {
+    return false
+  }
+
   (dot, smallest) = (dots[index], tooling.drills[0].units)
   match cuts[index] {
     :hole(radius, wanted) => tooling.offers(radius, dot.is_pinned)
       and radius <= wanted
-      and stays_inside(picture, dot.point, radius.units + tooling.margin.units)
-      and keeps_gap(dots, tooling, cuts, index, radius.units)
+      and fits_mask(picture, places[index], radius.units + tooling.margin.units)
+      and keeps_gap(places, tooling, cuts, index, radius.units)
     :left_out(:too_small) => not dot.is_pinned
     :left_out(:duplicate) => dot.is_pinned and not is_first_pin(dots, index)
     :left_out(:at_edge) =>
-      not dot.is_pinned and not stays_inside(picture, dot.point, smallest + tooling.margin.units)
+      not dot.is_pinned and not fits_mask(picture, places[index], smallest + tooling.margin.units)
     :left_out(:crowded) => not dot.is_pinned
-      and stays_inside(picture, dot.point, smallest + tooling.margin.units)
-      and not keeps_gap(dots, tooling, cuts, index, smallest)
+      and fits_mask(picture, places[index], smallest + tooling.margin.units)
+      and not keeps_gap(places, tooling, cuts, index, smallest)
   }
 }
 
-pub spec fn keeps_gap(dots: [Dot], tooling: Tooling, cuts: [Cut], index: Int, radius: Int) -> Bool {
-  0 <= index < dots.size and cuts.size == dots.size and every other, cut in cuts {
+pub spec fn keeps_gap(
+  places: [Point?],
+  tooling: Tooling,
+  cuts: [Cut],
+  index: Int,
+  radius: Int,
+) -> Bool {
+  0 <= index < places.size and cuts.size == places.size and every other, cut in cuts {
     if other != index and cut is :hole(size, _) {
-      are_apart(dots[index].point, dots[other].point, radius + tooling.gap.units + size.units)
+      are_places_apart(places[index], places[other], radius + tooling.gap.units + size.units)
     }
   }
+}
+
+pub spec fn are_places_apart(first: Point?, second: Point?, least: Int) -> Bool {
+  first is some(a) and second is some(b) and are_apart(a, b, least)
 }
 
 // Each pin is the first in its place, or comes after one that is.
@@ -135,30 +164,36 @@ proof fn offer_stands(before: Sheet, after: Sheet, index: Int, limits: [Cells], 
 spec fn are_limits(
   picture: Picture,
   dots: [Dot],
+  places: [Point?],
   tooling: Tooling,
   wants: [Cells?],
   limits: [Cells],
 ) -> Bool {
-  wants.size == dots.size and limits.size == dots.size and every index, dot in dots {
-    wanted = wants[index] else 0
-    (if wants[index] is none { not dot.is_pinned } else { tooling.offers(wanted, dot.is_pinned) })
-      and limits[index] <= wanted
-      and every radius in 1..wanted.units + 1 {
-        stays_inside(picture, dot.point, radius + tooling.margin.units)
-          == (radius <= limits[index].units)
-      }
-  }
+  places.size == dots.size
+    and wants.size == dots.size
+    and limits.size == dots.size
+    and every index, dot in dots {
+      wanted = wants[index] else 0
+      (if wants[index] is none { not dot.is_pinned } else { tooling.offers(wanted, dot.is_pinned) })
+        and limits[index] <= wanted
+        and every radius in 1..wanted.units + 1 {
+          fits_mask(picture, places[index], radius + tooling.margin.units)
+            == (radius <= limits[index].units)
+        }
+    }
 }
 
 // A duplicate fits just when the first pin in its place does.
 proof fn first_pins_decide(
   picture: Picture,
   dots: [Dot],
+  places: [Point?],
   tooling: Tooling,
   wants: [Cells?],
   limits: [Cells],
 ) {
-  require are_limits(picture, dots, tooling, wants, limits)
+  require are_places(picture, dots, places),
+    are_limits(picture, dots, places, tooling, wants, limits)
 
   spec drill = tooling.pin_drill else tooling.drills[0]
   claim pins_fit(picture, dots, tooling)
@@ -180,13 +215,20 @@ proof fn first_pins_decide(
 
 // Says that the pins have their holes, every free dot has had its chance, and each hole is of a
 // drill that's within its limit.
-spec fn is_finished(sheet: Sheet, dots: [Dot], tooling: Tooling, limits: [Cells]) -> Bool {
+spec fn is_finished(
+  sheet: Sheet,
+  dots: [Dot],
+  places: [Point?],
+  tooling: Tooling,
+  limits: [Cells],
+) -> Bool {
   sheet.gap == tooling.gap.units
     and sheet.places.size == dots.size
+    and places.size == dots.size
     and limits.size == dots.size
     and every index, dot in dots {
       radius = sheet.radii[index]
-      sheet.places[index] == dot.point
+      sheet.places[index] == (places[index] else dot.point)
         and (radius == 0
           or (radius <= limits[index].units and tooling.offers(Cells.units(radius), dot.is_pinned)))
         and if dot.is_pinned {
@@ -200,6 +242,7 @@ spec fn is_finished(sheet: Sheet, dots: [Dot], tooling: Tooling, limits: [Cells]
 proof fn finished_is_fair(
   picture: Picture,
   dots: [Dot],
+  places: [Point?],
   tooling: Tooling,
   wants: [Cells?],
   limits: [Cells],
@@ -207,20 +250,24 @@ proof fn finished_is_fair(
   cuts: [Cut],
   index: Int,
 ) {
-  require are_limits(picture, dots, tooling, wants, limits),
-    is_finished(sheet, dots, tooling, limits)
+  require are_limits(picture, dots, places, tooling, wants, limits),
+    is_finished(sheet, dots, places, tooling, limits)
   require cuts.size == dots.size, 0 <= index < dots.size
   require every at, cut in cuts {
     cut == cut_of(dots[at], wants[at], limits[at], sheet.radii[at], tooling)
   }
 
-  claim is_fair(picture, dots, tooling, cuts, index)
+  claim is_fair(picture, dots, places, tooling, cuts, index)
 
   for_gap = if sheet.radii[index] > 0 { sheet.radii[index] } else { tooling.drills[0].units }
   prove every other, cut in cuts {
     sheet.clears(index, for_gap, other)
       == if other != index and cut is :hole(size, _) {
-        are_apart(dots[index].point, dots[other].point, for_gap + tooling.gap.units + size.units)
+        are_apart(
+          sheet.places[index],
+          sheet.places[other],
+          for_gap + tooling.gap.units + size.units,
+        )
       }
   }
 }

@@ -10,6 +10,7 @@ import ./point { Point }
 import ./round
 import ./settings { Settings }
 import ./share { apart_unless_empty, due, due_along, due_by_places, is_shared_out }
+import ./stops { finest_increment }
 import ./territory { survey }
 import ./tooling { Tooling }
 
@@ -196,9 +197,15 @@ pub fn Drawing.cutting_plan(self, tooling: Tooling) -> Plan fails PinDoesNotFit 
     result.lists_each_once(@dots) and result.total() == @picture.total()
   }
 
-  claim if succeeds { result.gives_true_reasons(@picture, tooling) }
+  claim if succeeds {
+    every hole in result.holes { hole.point == @dots[hole.index].point }
+  }
 
-  make_plan(@picture, @dots, tooling)
+  claim if succeeds {
+    result.gives_true_reasons(@picture, tooling, finest_increment)
+  }
+
+  make_plan(@picture, @dots, tooling, finest_increment)
 }
 
 // Runs step on a copy, so that a claim can call it. To a proof, it's none if step doesn't return.

@@ -4,12 +4,14 @@ import json { Json }
 import math { pi }
 import ./clearance { stays_inside }
 import ./cutting {
-  Cut, PinDoesNotFit, Reason, cuts, has_first_pin, is_fair, is_first_pin, pins_fit,
+  Cut, PinDoesNotFit, Reason, are_places_apart, cuts, fits_mask, has_first_pin, is_fair,
+  is_first_pin, pins_fit,
 }
 import ./dot { Dot }
 import ./picture { Picture }
 import ./point { Cells, Point }
 import ./sheet { are_apart }
+import ./stops { Increment, hole_place }
 import ./tooling { Tooling }
 
 // Each index is a dot's place among the drawing's dots.
@@ -63,7 +65,19 @@ internal spec fn Plan.has_every_pin(self, dots: [Dot]) -> Bool {
   }
 }
 
-// Says that the two lists have each dot once, in order and just as it is, and nothing else.
+internal spec fn Plan.has_holes_in_place(
+  self,
+  picture: Picture,
+  dots: [Dot],
+  increment: Increment,
+) -> Bool {
+  every hole in @holes {
+    dots.get(hole.index) is some(dot) and hole.point == hole_place(picture, dot, increment)
+  }
+}
+
+// Says that the two lists have each dot once, in order, and nothing else. Each is just as it is,
+// apart from where a hole goes.
 internal spec fn Plan.lists_each_once(self, dots: [Dot]) -> Bool {
   lists_first(@holes, @left_out, dots, dots.size)
 }
@@ -75,7 +89,6 @@ spec fn lists_first(holes: [Hole], left_out: [LeftOut], dots: [Dot], count: Int)
     })
     and (every at, hole in holes {
       0 <= hole.index < count
-        and hole.point == dots[hole.index].point
         and hole.share == dots[hole.index].share
         and hole.is_pinned == dots[hole.index].is_pinned
         and every earlier in holes[..at] { earlier.index < hole.index }
@@ -92,21 +105,29 @@ internal spec fn Plan.total(self) -> Int {
   @holes.sum(hole => hole.share) + @left_out.sum(dot => dot.share)
 }
 
-// Says that a dot is at the edge or crowded only if the smallest drill really doesn't fit there.
-internal spec fn Plan.gives_true_reasons(self, picture: Picture, tooling: Tooling) -> Bool {
+// Says that a dot is at the edge or crowded only if the smallest drill really doesn't fit where its
+// hole would go.
+internal spec fn Plan.gives_true_reasons(
+  self,
+  picture: Picture,
+  tooling: Tooling,
+  increment: Increment,
+) -> Bool {
   smallest = tooling.drills[0].units
   every dot in @left_out {
-    keeps_margin = stays_inside(picture, dot.point, smallest + tooling.margin.units)
+    place = hole_place(picture, Dot { point: dot.point }, increment)
+    keeps_margin = fits_mask(picture, place, smallest + tooling.margin.units)
     (if dot.reason is :at_edge { not keeps_margin })
       and if dot.reason is :crowded {
         keeps_margin and any hole in @holes {
-          not are_apart(dot.point, hole.point, smallest + tooling.gap.units + hole.radius.units)
+          not are_places_apart(place, hole.point, smallest + tooling.gap.units + hole.radius.units)
         }
       }
   }
 }
 
-pub fn make_plan(picture: Picture, dots: [Dot], tooling: Tooling) -> Plan fails PinDoesNotFit {
+pub fn make_plan(picture: Picture, dots: [Dot], tooling: Tooling, increment: Increment) -> Plan
+    fails PinDoesNotFit {
   proved require every dot in dots { picture.contains(dot.point) }
   claim succeeds == pins_fit(picture, dots, tooling)
   claim if succeeds {
@@ -117,10 +138,12 @@ pub fn make_plan(picture: Picture, dots: [Dot], tooling: Tooling) -> Plan fails 
     result.lists_each_once(dots) and result.total() == dots.sum(dot => dot.share)
   }
 
-  claim if succeeds { result.gives_true_reasons(picture, tooling) }
+  claim if succeeds { result.has_holes_in_place(picture, dots, increment) }
+  claim if succeeds { result.gives_true_reasons(picture, tooling, increment) }
 
-  all = cuts(picture, dots, tooling)
-  (holes, left_out) = listed(dots, all)
+  places = dots.map(dot => hole_place(picture, dot, increment))
+  all = cuts(picture, dots, places, tooling)
+  (holes, left_out) = listed(dots, places, all)
   prove every index, dot in dots {
     if dot.is_pinned {
       any hole in holes { hole.is_pinned and hole.point == dot.point }
@@ -136,10 +159,11 @@ pub fn make_plan(picture: Picture, dots: [Dot], tooling: Tooling) -> Plan fails 
   Plan { holes, left_out, drills, open_area, dot_area }
 }
 
-fn listed(dots: [Dot], all: [Cut]) -> (List<Hole>, List<LeftOut>) {
-  proved require all.size == dots.size
+fn listed(dots: [Dot], places: [Point?], all: [Cut]) -> (List<Hole>, List<LeftOut>) {
+  proved require all.size == dots.size and places.size == dots.size
   claim lists_first(result.0, result.1, dots, dots.size)
     and follows(result.0, result.1, all, dots.size)
+  claim every hole in result.0 { places[hole.index] == hole.point }
   claim result.0.sum(hole => hole.share) + result.1.sum(dot => dot.share)
     == dots.sum(dot => dot.share)
 
@@ -151,7 +175,10 @@ fn listed(dots: [Dot], all: [Cut]) -> (List<Hole>, List<LeftOut>) {
 
     Dot { point, share, is_pinned, .. } = dots[index]
     match cut {
-      :hole(radius, wanted) => holes.push(Hole { index, point, share, is_pinned, radius, wanted })
+      :hole(radius, wanted) => {
+        place = places[index] else panic("a hole is on the grid")
+        holes.push(Hole { index, point: place, share, is_pinned, radius, wanted })
+      }
       :left_out(reason) => left_out.push(LeftOut { index, point, share, reason })
     }
   }

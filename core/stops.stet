@@ -2,7 +2,7 @@
 
 import ./dot { Dot }
 import ./picture { Picture }
-import ./point { Cells, Coordinate, Point, units_per_cell }
+import ./point { Cells, Coordinate, Point }
 
 pub type Increment = Cells where it > 0
 
