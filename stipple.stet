@@ -10,6 +10,7 @@ import ./core/picture
 import ./core/plan
 import ./core/point
 import ./core/settings
+import ./core/stops
 import ./core/tooling
 
 pub type Cells = point.Cells
@@ -36,3 +37,5 @@ pub type LeftOut = plan.LeftOut
 pub type DrillCount = plan.DrillCount
 pub type Reason = cutting.Reason
 pub type PinDoesNotFit = cutting.PinDoesNotFit
+pub type BadIncrement = stops.BadIncrement
+pub type PinBetweenStops = stops.PinBetweenStops

@@ -6,11 +6,11 @@ import ./fate { Fate, inherited, is_lawful, lawful_outcome, outcome, successors 
 import ./nearest { Run }
 import ./picture { Picture }
 import ./plan { Plan, make_plan }
-import ./point { Point }
+import ./point { Cells, Point }
 import ./round
 import ./settings { Settings }
 import ./share { apart_unless_empty, due, due_along, due_by_places, is_shared_out }
-import ./stops { finest_increment }
+import ./stops { BadIncrement, PinBetweenStops, check_pins_on_stops, finest_increment }
 import ./territory { survey }
 import ./tooling { Tooling }
 
@@ -206,6 +206,22 @@ pub fn Drawing.cutting_plan(self, tooling: Tooling) -> Plan fails PinDoesNotFit 
   }
 
   make_plan(@picture, @dots, tooling, finest_increment)
+}
+
+// Returns a cutting plan for a machine that only stops at the multiples of an increment. Each free
+// dot's hole goes to the nearest stop, and has to fit there. There's no plan if a pin's hole
+// doesn't fit, or if a pin is between stops.
+//
+// The increment isn't part of a Tooling, since its refusals would then be new cases or failures of
+// Tooling.new and cutting_plan, and programs that handle all of theirs would stop compiling.
+pub fn Drawing.rounded_cutting_plan(self, tooling: Tooling, increment: Cells) -> Plan
+    fails BadIncrement | PinDoesNotFit | PinBetweenStops {
+  if increment <= 0 { fail BadIncrement { increment } }
+  rounded = make_plan(@picture, @dots, tooling, increment)
+
+  // This comes last so that a pin which doesn't fit is named first, as it is with no increment.
+  check_pins_on_stops(@dots, increment)
+  rounded
 }
 
 // Runs step on a copy, so that a claim can call it. To a proof, it's none if step doesn't return.

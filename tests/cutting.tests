@@ -6,14 +6,14 @@ import stipple {
 }
 import ./scene { Scene }
 
-fn tooling(gap: Cells = 0, margin: Cells = 0, pin_drill: Cells? = none) -> Tooling {
+pub fn tooling(gap: Cells = 0, margin: Cells = 0, pin_drill: Cells? = none) -> Tooling {
   Tooling.new([1, 1.5, 2], gap, margin, pin_drill)
 }
 
-fn free(x: Cells, y: Cells = 2) -> Dot { Dot { point: Point { x, y } } }
-fn pin(x: Cells, y: Cells = 2) -> Dot { Dot.pinned(Point { x, y }) }
+pub fn free(x: Cells, y: Cells = 2) -> Dot { Dot { point: Point { x, y } } }
+pub fn pin(x: Cells, y: Cells = 2) -> Dot { Dot.pinned(Point { x, y }) }
 
-fn gray(width: Int, height: Int) -> Picture { Scene.of(width, height, (_, _) => 1).picture() }
+pub fn gray(width: Int, height: Int) -> Picture { Scene.of(width, height, (_, _) => 1).picture() }
 
 fn strip(dots: [Dot]) -> Drawing {
   Drawing.new(gray(12, 4), Settings.new(16, radius: 2.0), dots)
@@ -169,7 +169,7 @@ test "a plan is saved as JSON, and reads back" {
   expect json.decode<Plan>(json.encode(plan)) == plan
 }
 
-fn owners_panel(settings: Settings) -> Drawing {
+pub fn owners_panel(settings: Settings) -> Drawing {
   var scene = Scene.of(500, 300, (column, _) => 20 + 47 * column / 100)
   for cell, edit is_inside in scene.mask {
     is_inside = (cell % 500 - 380).pow(2) + (cell / 500 - 150).pow(2) >= 2025
@@ -180,7 +180,7 @@ fn owners_panel(settings: Settings) -> Drawing {
   drawing
 }
 
-fn owners_tooling() -> Tooling {
+pub fn owners_tooling() -> Tooling {
   Tooling.new([1.5, 2, 2.5, 3, 3.5], gap: 1.5, margin: 2, pin_drill: 4)
 }
 
