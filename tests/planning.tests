@@ -4,13 +4,15 @@
 import json
 import math { pi }
 import random { Rng }
-import stipple { Cells, Dot, Drawing, Plan, Point, Reason, Settings, Tooling }
+import stipple {
+  Cells, Dot, Drawing, PinBetweenStops, PinDoesNotFit, Plan, Point, Reason, Settings, Tooling,
+}
 import ./scene { Scene, random_settings }
 
-data Order { drills: List<Int>, gap: Int, margin: Int, pin_drill: Int? }
+data Order { drills: List<Int>, gap: Int, margin: Int, pin_drill: Int?, increment: Int? = none }
 
 type Entry = hole(radius: Int, wanted: Int) | left_out(Reason)
-type Answer = planned(List<Entry>) | refused(pin: Int, reason: Reason)
+type Answer = planned(List<Entry>) | refused(pin: Int, reason: Reason) | between_stops(pin: Int)
 
 fn Order.smallest(self) -> Int { @drills.min() else panic("there is a drill") }
 
@@ -21,6 +23,21 @@ fn Order.wanted(self, dot: Dot) -> Int? {
   radius = Cells.from_float(min(dot.radius, 1000.0), :half_up) else panic("that fits")
   if not dot.is_pinned and 2 * radius.units <= @smallest() { return none }
   @drills.min_by(drill => ((drill - radius.units).abs(), drill))
+}
+
+fn Order.place(self, dot: Dot) -> Point {
+  increment = @increment else return dot.point
+  Point { x: nearest_multiple(dot.point.x, increment), y: nearest_multiple(dot.point.y, increment) }
+}
+
+// Counts up from 0 for as long as the next multiple is no further away.
+fn nearest_multiple(at: Cells, increment: Int) -> Cells {
+  var multiple = 0
+  while (multiple + increment - at.units).abs() <= (multiple - at.units).abs() {
+    multiple += increment
+  }
+
+  Cells.units(multiple)
 }
 
 fn is_inside(scene: Scene, point: Point, reach: Int) -> Bool {
@@ -46,17 +63,23 @@ fn Order.misfit(
   index: Int,
   radius: Int,
 ) -> Reason? {
-  if not is_inside(scene, dots[index].point, radius + @margin) { return :at_edge }
+  place = @place(dots[index])
+  if not is_inside(scene, place, radius + @margin) { return :at_edge }
   for other, entry in entries {
     if other == index { continue }
     :hole(size, _) = entry else continue
-    if not are_apart(dots[index].point, dots[other].point, radius + @gap + size) { return :crowded }
+    if not are_apart(place, @place(dots[other]), radius + @gap + size) { return :crowded }
   }
 
   none
 }
 
 fn Order.plain_answer(self, scene: Scene, dots: [Dot]) -> Answer {
+  if dots.find_where(dot => dot.is_pinned and @place(dot) != dot.point) is some(pin) {
+    unrounded = Order { ..self, increment: none }.plain_answer(scene, dots)
+    return if unrounded is :refused(_, _) { unrounded } else { :between_stops(pin) }
+  }
+
   turns = List.filled_by(dots.size, index => index).sorted_by(index => {
     Dot { point, is_pinned, share, .. } = dots[index]
     if is_pinned { (0, 0, 0, 0, index) } else { (1, -share, point.x.units, point.y.units, index) }
@@ -94,6 +117,10 @@ fn Order.plain_answer(self, scene: Scene, dots: [Dot]) -> Answer {
 fn Order.expect_cuttable(self, scene: Scene, dots: [Dot], plan: Plan) {
   for at, hole in plan.holes {
     expect is_inside(scene, hole.point, hole.radius.units + @margin)
+    if @increment is some(increment) {
+      expect hole.point.x.units % increment == 0 and hole.point.y.units % increment == 0
+    }
+
     for other in plan.holes[..at] {
       expect are_apart(hole.point, other.point, (hole.radius + other.radius).units + @gap)
     }
@@ -121,33 +148,46 @@ fn expect_totals(scene: Scene, dots: [Dot], plan: Plan) {
   }
 }
 
-fn Order.expect_plain_plan(self, scene: Scene, drawing: Drawing) {
-  dots = drawing.dots
-  answer = @plain_answer(scene, dots)
+fn Order.plan(self, drawing: Drawing) -> Plan {
   drills = @drills.map(drill => Cells.units(drill))
   pin_drill = @pin_drill.map(drill => Cells.units(drill))
   tooling = Tooling.new(drills, Cells.units(@gap), Cells.units(@margin), pin_drill)
-  plan = drawing.cutting_plan(tooling) catch e {
-    expect answer == :refused(e.index, e.reason) and e.point == dots[e.index].point
+  increment = @increment else return drawing.cutting_plan(tooling)
+  drawing.rounded_cutting_plan(tooling, Cells.units(increment))
+}
+
+fn Order.expect_plain_plan(self, scene: Scene, drawing: Drawing) {
+  dots = drawing.dots
+  answer = @plain_answer(scene, dots)
+  plan = @plan(drawing) catch refusal {
+    match refusal {
+      PinDoesNotFit(e) =>
+        expect answer == :refused(e.index, e.reason) and e.point == dots[e.index].point
+      PinBetweenStops(e) =>
+        expect answer == :between_stops(e.index) and e.point == dots[e.index].point
+      else => fail refusal
+    }
+
     return
   }
 
-  var listed = List<(Int, Point, Int, Entry)>()
+  var listed = List<(Int, Int, Entry)>()
   for hole in plan.holes {
-    expect hole.is_pinned == dots[hole.index].is_pinned
-    listed.push((hole.index, hole.point, hole.share, :hole(hole.radius.units, hole.wanted.units)))
+    expect hole.is_pinned == dots[hole.index].is_pinned and hole.point == @place(dots[hole.index])
+    listed.push((hole.index, hole.share, :hole(hole.radius.units, hole.wanted.units)))
   }
 
   for dot in plan.left_out {
-    listed.push((dot.index, dot.point, dot.share, :left_out(dot.reason)))
+    expect dot.point == dots[dot.index].point
+    listed.push((dot.index, dot.share, :left_out(dot.reason)))
   }
 
   expect plan.holes.is_sorted_by(hole => hole.index)
     and plan.left_out.is_sorted_by(dot => dot.index)
   listed.sort_by(item => item.0)
-  expect listed.map(item => (item.0, item.1, item.2))
-    == List.filled_by(dots.size, index => (index, dots[index].point, dots[index].share))
-  expect answer == :planned(listed.map(item => item.3))
+  expect listed.map(item => (item.0, item.1))
+    == List.filled_by(dots.size, index => (index, dots[index].share))
+  expect answer == :planned(listed.map(item => item.2))
 
   @expect_cuttable(scene, dots, plan)
   expect_totals(scene, dots, plan)
@@ -166,13 +206,24 @@ fn Order.random(edit rng: Rng) -> Order {
   }
 }
 
+// Compares the plans with no increment, with a round one, and with any at all.
+fn Order.expect_plain_plans(self, scene: Scene, drawing: Drawing, edit rng: Rng) {
+  @expect_plain_plan(scene, drawing)
+  for increment in [
+    [1, 10, 25, 50, 100, 200][rng.below(6)],
+    rng.between(1, [40, 400, 4000][rng.below(3)]),
+  ] {
+    Order { ..self, increment }.expect_plain_plan(scene, drawing)
+  }
+}
+
 test "any drawing's plan is the plain model's, settled or not" (seed: u32) {
   var rng = random.new(seed)
   scene = Scene.random(edit rng)
   var drawing = Drawing.new(scene.picture(), random_settings(edit rng), scene.random_dots(edit rng))
   for max_rounds in [0, 1, 500] {
     _ = drawing.settle(max_rounds)
-    Order.random(edit rng).expect_plain_plan(scene, drawing)
+    Order.random(edit rng).expect_plain_plans(scene, drawing, edit rng)
   }
 }
 
@@ -193,7 +244,7 @@ test "so is the plan for dots that compete for room, with equal shares and stack
 
   var drawing = Drawing.new(scene.picture(), Settings.new(8, radius: 0.5 + rng.float()), dots)
   for _ in 0..3 {
-    Order.random(edit rng).expect_plain_plan(scene, drawing)
+    Order.random(edit rng).expect_plain_plans(scene, drawing, edit rng)
     _ = drawing.step()
   }
 }
