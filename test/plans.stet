@@ -8,6 +8,9 @@ data Broken { plan: Text, rule: Text }
 const width = 4000
 const height = 3000
 
+// This increment puts hundreds of dots on each stop.
+const coarsest: Cells = 250
+
 // A shaded panel, with a square window that reaches from (100, 100) to (500, 500).
 fn panel() -> Picture {
   densities = List.filled_by(width * height, cell => 20 + cell % width / 20)
@@ -42,20 +45,49 @@ fn have_room(holes: [Hole], tooling: Tooling) -> Bool {
   true
 }
 
-fn check_plan(name: Str, drawing: Drawing, tooling: Tooling, time_to_settle: Duration) {
+fn are_on_stops(holes: [Hole], increment: Cells) -> Bool {
+  holes.all(hole => [hole.point.x, hole.point.y].all(at => at.units % increment.units == 0))
+}
+
+fn check_plan(
+  name: Str,
+  drawing: Drawing,
+  tooling: Tooling,
+  increment: Cells?,
+  time_to_settle: Duration,
+) {
   start = Clock.monotonic()
-  plan = drawing.cutting_plan(tooling)
+  plan = if increment is some(length) {
+    drawing.rounded_cutting_plan(tooling, length)
+  } else {
+    drawing.cutting_plan(tooling)
+  }
+
   time = Clock.monotonic() - start
   Console.print("{name}: {plan.holes.size} holes of {plan.drills.size} sizes, {time}")
 
+  // A wide margin leaves only five stops of the coarsest increment.
+  fewest = if increment == coarsest { 5 } else { 51 }
   listed = plan.holes.sum(hole => hole.share) + plan.left_out.sum(dot => dot.share)
   for (rule, holds) in [
     ("it takes no longer than settling", time <= time_to_settle),
-    ("the holes have room", plan.holes.size > 50 and have_room(plan.holes, tooling)),
+    ("the holes have room", plan.holes.size >= fewest and have_room(plan.holes, tooling)),
+    ("the holes are on stops", are_on_stops(plan.holes, increment else 0.01)),
     ("each dot is listed", plan.holes.size + plan.left_out.size == drawing.dots.size),
     ("the shares add up", listed == drawing.picture.total()),
   ] {
     if not holds { fail Broken { plan: name, rule } }
+  }
+}
+
+// On the widest grid, a dot's nearest stop can be further out than any Point.
+fn check_widest_grid() {
+  picture = Picture.unmasked(10_000_000, 1, List.filled(10_000_000, 1))
+  dot = Dot { point: Point { x: 9_999_999.9, y: 0.5 } }
+  drawing = Drawing.new(picture, Settings.new(picture.total()), [dot])
+  plan = drawing.rounded_cutting_plan(Tooling.new([0.1], gap: 0, margin: 0), increment: 0.25)
+  if not plan.left_out.any(left => left.point == dot.point and left.reason is :at_edge) {
+    fail Broken { plan: "the widest grid", rule: "a stop off the grid is at the edge" }
   }
 }
 
@@ -69,6 +101,8 @@ fn main() {
   Console.print("{drawing.dots.size} dots, {drawing.rounds} rounds, {time_to_settle}")
 
   drills: List<Cells> = [1.5, 2, 2.5, 3, 3.5]
+
+  increments: List<Cells> = [0.25, 10, coarsest]
   every_size = List.filled_by(2000, index => Cells.units(index + 1))
   for (name, tooling) in [
     ("five drills", Tooling.new(drills, gap: 1.5, margin: 2)),
@@ -77,6 +111,17 @@ fn main() {
     ("a huge pin drill", Tooling.new(drills, gap: 1.5, margin: 2, pin_drill: 1000)),
     ("2000 drills", Tooling.new(every_size, gap: 0, margin: 0)),
   ] {
-    check_plan(name, drawing, tooling, time_to_settle)
+    check_plan(name, drawing, tooling, none, time_to_settle)
+    for increment in increments {
+      check_plan(
+        "{name}, in increments of {increment}",
+        drawing,
+        tooling,
+        increment,
+        time_to_settle,
+      )
+    }
   }
+
+  check_widest_grid()
 }
