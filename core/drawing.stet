@@ -10,7 +10,10 @@ import ./point { Cells, Point }
 import ./round
 import ./settings { Settings }
 import ./share { apart_unless_empty, due, due_along, due_by_places, is_shared_out }
-import ./stops { BadIncrement, PinBetweenStops, check_pins_on_stops, finest_increment }
+import ./stops {
+  BadIncrement, PinBetweenStops, check_pins_on_stops, finest_increment, is_nearest_stop,
+  pins_are_on_stops,
+}
 import ./territory { survey }
 import ./tooling { Tooling }
 
@@ -216,6 +219,26 @@ pub fn Drawing.cutting_plan(self, tooling: Tooling) -> Plan fails PinDoesNotFit 
 // Tooling.new and cutting_plan, and programs that handle all of theirs would stop compiling.
 pub fn Drawing.rounded_cutting_plan(self, tooling: Tooling, increment: Cells) -> Plan
     fails BadIncrement | PinDoesNotFit | PinBetweenStops {
+  claim succeeds
+    == (increment > 0
+      and pins_fit(@picture, @dots, tooling)
+      and pins_are_on_stops(@dots, increment))
+  claim if succeeds {
+    result.can_be_cut(@picture, tooling) and result.has_every_pin(@dots)
+  }
+
+  claim if succeeds {
+    result.lists_each_once(@dots) and result.total() == @picture.total()
+  }
+
+  claim if succeeds {
+    every hole in result.holes {
+      is_nearest_stop(hole.point, @dots[hole.index].point, increment)
+    }
+  }
+
+  claim if succeeds { result.gives_true_reasons(@picture, tooling, increment) }
+
   if increment <= 0 { fail BadIncrement { increment } }
   rounded = make_plan(@picture, @dots, tooling, increment)
 

@@ -29,6 +29,13 @@ pub spec fn is_stop(point: Point, increment: Cells) -> Bool {
   increment > 0 and point.x.units % increment.units == 0 and point.y.units % increment.units == 0
 }
 
+// Says that a place is the stop that's nearest to a point, or the larger from exactly halfway.
+pub spec fn is_nearest_stop(place: Point, point: Point, increment: Cells) -> Bool {
+  is_stop(place, increment)
+    and -increment.units < 2 * (place.x.units - point.x.units) <= increment.units
+    and -increment.units < 2 * (place.y.units - point.y.units) <= increment.units
+}
+
 pub spec fn pins_are_on_stops(dots: [Dot], increment: Cells) -> Bool {
   every dot in dots { not dot.is_pinned or is_stop(dot.point, increment) }
 }
@@ -46,6 +53,17 @@ pub fn check_pins_on_stops(dots: [Dot], increment: Increment) fails PinBetweenSt
 
 // Returns where a dot's hole would go, or none if that's off the grid. A pin's hole never moves.
 pub fn hole_place(picture: Picture, dot: Dot, increment: Increment) -> Point? {
+  claim if dot.is_pinned {
+    result == dot.point
+  } else {
+    every place: Point {
+      (result == place)
+        == (is_nearest_stop(place, dot.point, increment)
+          and place.column() < picture.width
+          and place.row() < picture.height)
+    }
+  }
+
   if dot.is_pinned { return dot.point }
 
   (x, y) = (nearest_stop(dot.point.x, increment), nearest_stop(dot.point.y, increment))
