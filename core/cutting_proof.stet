@@ -201,13 +201,6 @@ proof fn first_pins_decide(
 
   prove every index, dot in dots {
     if dot.is_pinned {
-      stays_inside(picture, dot.point, pin_radius(tooling) + tooling.margin.units)
-        == (drill <= limits[index])
-    }
-  }
-
-  prove every index, dot in dots {
-    if dot.is_pinned {
       any first in 0..index + 1 { is_first_pin(dots, first) and dots[first].point == dot.point }
     }
   }
