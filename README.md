@@ -39,6 +39,7 @@ demo/main.stet draws a shaded ball, moves the light, and prints both drawings:
 | `drawing.dots` | Has each dot's `point`, `radius`, `share` and `is_pinned`. Dots can be saved as JSON. |
 | `Tooling.new(drills, gap, margin, pin_drill: …)` | Says what a machine can cut. It fails with a `ToolingError` if there are no drills, a radius is 0 or less, or the gap or margin is negative. |
 | `drawing.cutting_plan(tooling)` | Returns the holes for the dots as they are now, and changes nothing. It fails with `PinDoesNotFit`, which has the pin's `index`, `point` and `reason`. |
+| `drawing.rounded_cutting_plan(tooling, increment)` | Does the same with every hole on a multiple of the increment. It can also fail with `BadIncrement` or `PinBetweenStops`. |
 
 | Setting | Default | What it is |
 |-|-|-|
@@ -96,7 +97,7 @@ Each dot wants the drill that's nearest to its radius. Pins take their turns fir
 
 | A plan's field | What it has |
 |-|-|
-| `holes` | Each hole's `index`, `point`, `share` and `is_pinned`, which are its dot's, its `radius`, and the radius that it `wanted`. They're in the dots' order. |
+| `holes` | Each hole's `index`, `point`, `share` and `is_pinned`, which are its dot's, its `radius`, and the radius that it `wanted`. With an increment, `point` is rounded. They're in the dots' order. |
 | `left_out` | Each other dot's `index`, `point`, `share` and `reason`, in order. The reason is `too_small` (at most half the smallest drill), `at_edge`, `crowded` or `duplicate` (a later pin in the very same place). |
 | `drills` | Each `radius` that's used, from small to large, with its `count` of holes. |
 | `open_area`, `dot_area` | The holes' total area as a fraction of the mask's, and the same for all the dots' own sizes. |
@@ -109,6 +110,19 @@ Each dot wants the drill that's nearest to its radius. Pins take their turns fir
 Lowering `radius` doesn't make room for a crowded dot, since every hole starts at the smallest drill anyway. It does help when dark areas keep their holes, but those are smaller than they `wanted`, and `open_area` falls well short of `dot_area`.
 
 With 100,000 dots on 12 million cells, a plan takes about as long as one or two rounds, or about ten with a very wide margin or thousands of drills.
+
+### If your machine moves in increments
+Give the increment along with the tooling. For a table that moves a quarter of a cell at a time, change the plan's line above to:
+
+```stet
+plan = drawing.rounded_cutting_plan(tooling, increment: 0.25)
+```
+
+Each hole's x and y are then rounded to the nearest whole multiple of the increment, counted from (0, 0), or to the larger from exactly halfway. The increment needn't divide a cell evenly, and 0.01 rounds nothing. One of 0 or less fails with `BadIncrement`. The drawing's dots aren't rounded, and nor are those in `left_out`.
+
+**The gap and the margin are kept at the rounded places,** which rounding a finished plan wouldn't do. So a hole may change size, and a dot may gain or lose one. The panel above gets 1,342 holes, and an open area of 0.2505. A dot that rounds to a place outside the mask is at the edge, and one that rounds onto another's hole is crowded.
+
+**Put your pins on multiples of the increment.** A pin's hole is never moved, so one that's in between fails with `PinBetweenStops`, which has the pin's `index` and `point`, and the `increment`.
 
 ## What's proved
 These hold for every drawing, from the moment it's made and after each call that returns:
@@ -124,12 +138,13 @@ These hold for every drawing, from the moment it's made and after each call that
 - `settle` does just what repeated calls of `step` would. It returns true at the first round in which every dot stays, and false only after `max_rounds` rounds without one.
 - A dot's size is always worked out from the share that it has now. The formula itself is only tested.
 
-These hold for every cutting plan that's returned, whether or not the drawing has settled:
+These hold for every cutting plan that's returned, with or without an increment, and whether or not the drawing has settled:
 - No two holes are closer than the gap, and no hole is closer than the margin to a cell outside the mask, or to anything beyond the grid.
-- Every pin has a hole exactly in its place. A plan is refused just when a pin's first hole would break the margin, or the gap to a pin in another place.
-- Each dot is listed exactly once, in order, with its own place and share, and the listed shares add up to exactly the total density inside the mask.
+- Every pin has a hole exactly in its place. A plan is refused just when a pin's first hole would break the margin, or the gap to a pin in another place, or when an increment is 0 or less or a pin isn't on its multiples.
+- With an increment, each hole's x and y are the whole multiples of it that are nearest to its dot's, or the larger on a tie. Without one, each hole is exactly on its dot.
+- Each dot is listed exactly once, in order, with its own share, and the listed shares add up to exactly the total density inside the mask. A dot without a hole is listed at its own place.
 - Each hole is of a drill that you gave, and no larger than its `wanted`. With a pin drill, each pin's hole is of that one.
-- A dot is at the edge only if the smallest drill would break the margin there. It's crowded only if that would keep the margin, but break the gap to one of the plan's holes.
+- A dot is at the edge only if the smallest drill would break the margin where its hole would go. It's crowded only if that would keep the margin, but break the gap to one of the plan's holes.
 
 These are only tested:
 - That dots move to their centers, that they do split, that drawings settle and stay settled, and that the number of dots follows the shading.
@@ -137,6 +152,6 @@ These are only tested:
 - That a free dot outside a new mask lands in the mask's *nearest* cell.
 - That a change at one end leaves the dots at the other, on flat gray, a ramp and a dot map.
 - That a dot's area is in proportion to its share, and that a radius which is accepted gives only finite sizes.
-- The rest of a plan: which drill a dot wants, which dots are too small, the order of turns, how far each hole grows, which pin a refusal names, the counts and open areas, and that it reads back from JSON. Plans are compared with a plain model that tries every hole and every cell.
-- That a plan for 100,000 dots on 12 million cells takes no longer than settling them.
+- The rest of a plan: which drill a dot wants, which dots are too small, the order of turns, how far each hole grows, which pin and which fault a refusal names, the counts and open areas, and that it reads back from JSON. Plans are compared with a plain model that tries every hole and every cell.
+- That a plan for 100,000 dots on 12 million cells takes no longer than settling them, with or without an increment.
 - That no call panics. Indexes and arithmetic are checked at run time, as is the place of each dot that a split makes.
