@@ -128,19 +128,20 @@ Each hole's x and y are then rounded to the nearest whole multiple of the increm
 These hold for every drawing, from the moment it's made and after each call that returns:
 - The shares add up to exactly the total of the densities that you gave inside the mask.
 - Each dot's share is the sum of those densities over the cells whose middles are nearest to it, so it's never negative. A tie goes to the leftmost dot and then the topmost. Among dots in the very same place, the cells go to the first pin, or to the first dot if none is pinned.
-- Every dot is in a cell of the mask.
+- Every dot's position is in a cell of the mask, though its disc may reach outside. For the dots that a split makes, that's checked on every call, which would panic if it weren't so.
 - The pinned dots are the ones that you gave, where you put them. A start or a new picture is refused just when a pin is outside its mask, and a refused picture changes nothing.
 - Setting the same picture leaves the whole drawing exactly as it was. Any other picture that's accepted restarts the count of rounds.
 - A start or a new picture keeps all the dots, in order, unless its mask is empty. It moves only those that are outside the mask. It adds one only if there were none and the picture isn't blank.
-- In a round, a dot splits only if its share is above `upper`, and is removed only if its share is below `lower`. The new dots are exactly those that `step` reports.
+- In a round, a dot splits only if its share is above `upper`, and is removed only if its share is below `lower`. What `step` reports is exactly what happened to the dots.
 - A free dot that holds nothing goes in the next round, with or without patience.
 - After a round in which every dot stays, and so whenever `settle` returns true, no free dot is in the same place as another dot.
 - `settle` does just what repeated calls of `step` would. It returns true at the first round in which every dot stays, and false only after `max_rounds` rounds without one.
 - A dot's size is always worked out from the share that it has now. The formula itself is only tested.
 
-These hold for every cutting plan that's returned, with or without an increment, and whether or not the drawing has settled:
+These hold whenever you ask for a cutting plan, with or without an increment, and whether or not the drawing has settled:
 - No two holes are closer than the gap, and no hole is closer than the margin to a cell outside the mask, or to anything beyond the grid.
-- Every pin has a hole exactly in its place. A plan is refused just when a pin's first hole would break the margin, or the gap to a pin in another place, or when an increment is 0 or less or a pin isn't on its multiples.
+- Every pin has a hole exactly in its place, or there's no plan. Pins in the very same place share one hole.
+- A plan is refused just when a pin doesn't fit, the increment is 0 or less, or a pin isn't on its multiples. A pin fits if it keeps the margin, and the gap to the pins in other places, when they all have the pin drill, or the smallest drill if you gave no pin drill.
 - With an increment, each hole's x and y are the whole multiples of it that are nearest to its dot's, or the larger on a tie. Without one, each hole is exactly on its dot.
 - Each dot is listed exactly once, in order, with its own share, and the listed shares add up to exactly the total density inside the mask. A dot without a hole is listed at its own place.
 - Each hole is of a drill that you gave, and no larger than its `wanted`. With a pin drill, each pin's hole is of that one.
@@ -150,8 +151,9 @@ These are only tested:
 - That dots move to their centers, that they do split, that drawings settle and stay settled, and that the number of dots follows the shading.
 - That a starved dot goes just when its neighbors have room for its share, unless it's the heaviest or is waiting for one of them.
 - That a free dot outside a new mask lands in the mask's *nearest* cell.
-- That a change at one end leaves the dots at the other, on flat gray, a ramp and a dot map.
+- That a change at one end leaves the dots at the other, on flat gray, a ramp and a dot map, and which dots get more patience from a new picture. REVIEWS.md has a case where too many do.
 - That a dot's area is in proportion to its share, and that a radius which is accepted gives only finite sizes.
-- The rest of a plan: which drill a dot wants, which dots are too small, the order of turns, how far each hole grows, which pin and which fault a refusal names, the counts and open areas, and that it reads back from JSON. Plans are compared with a plain model that tries every hole and every cell.
-- That a plan for 100,000 dots on 12 million cells takes no longer than settling them, with or without an increment.
-- That no call panics. Indexes and arithmetic are checked at run time, as is the place of each dot that a split makes.
+- That a free dot which has room gets a hole, and of the right size. The proofs don't say which dots are too small, which drill a dot wants, or how far each hole grows.
+- The rest of a plan: the order of turns, which pin and which fault a refusal names, the counts and open areas, and that it reads back from JSON. Plans are compared with a plain model that tries every hole and every cell.
+- That a plan for 100,000 dots on 12 million cells takes no longer than settling them, with or without an increment. That's timed on one shaded panel, and REVIEWS.md has another where a wide margin takes longer.
+- That no call panics. Indexes and arithmetic are checked at run time.
