@@ -19,6 +19,7 @@
 12. Asking for a plan changes nothing in the drawing.
 13. With an increment, the x and y of every hole in a plan are whole multiples of it.
 14. Without one, every hole is exactly on its dot, and the rules of an increment make no difference to the plan.
+15. In a settled drawing, a pin is above the upper limit only if all its share is in the cell where it stands.
 
 ## Other rules
 - A cell belongs to the dot nearest to its middle, even across a gap in the mask. A tie goes to the leftmost dot and then the topmost, pinned or not.

@@ -59,18 +59,28 @@ test "every round keeps the rules, before and after the picture changes" (seed: 
   }
 }
 
-test "every drawing settles, and only a single cell can then be over the limit" (seed: u32) {
-  var rng = random.new(seed)
-  scene = Scene.random(edit rng)
-  var drawing = Drawing.new(scene.picture(), random_settings(edit rng), scene.random_dots(edit rng))
-  expect drawing.settle()
-  scene.expect_shared_out(drawing)
-
+// Expects that a dot is above the limit only if its share is one cell, which a pin has to be in.
+fn expect_unburdened(scene: Scene, drawing: Drawing) {
   for cell, density in scene.densities {
     if not scene.mask[cell] or density == 0 { continue }
-    owner = plain.nearest_dot(drawing.dots, cell % scene.width, cell / scene.width)
-    share = drawing.dots[owner].share
-    expect share <= drawing.settings.upper or share == density
+    (column, row) = (cell % scene.width, cell / scene.width)
+    owner = drawing.dots[plain.nearest_dot(drawing.dots, column, row)]
+    if owner.share <= drawing.settings.upper { continue }
+    expect owner.share == density
+    expect not owner.is_pinned or (owner.point.column(), owner.point.row()) == (column, row)
+  }
+}
+
+test "every drawing settles, and only a single cell can then be over the limit" (seed: u32) {
+  var rng = random.new(seed)
+  var scene = Scene.random(edit rng)
+  var drawing = Drawing.new(scene.picture(), random_settings(edit rng), scene.random_dots(edit rng))
+  for _ in 0..3 {
+    expect drawing.settle()
+    scene.expect_shared_out(drawing)
+    expect_unburdened(scene, drawing)
+    rng.shuffle(edit scene.densities)
+    drawing.set_picture(scene.picture())
   }
 }
 
