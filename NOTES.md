@@ -28,8 +28,8 @@
 - A dot whose center is outside the mask heads for the middle of the mask's nearest cell.
 - A free dot that's given outside the mask, or left there by a new picture, is moved to that cell. If the mask is empty, all free dots go, as each holds 0.
 - A pin outside the mask is refused, at the start or with a new picture, and nothing changes.
-- A pin may split. It stays where it is, and the new dots appear around it.
-- An overloaded dot splits into as many dots as its share is worth, and at least two. One that's worth less than two waits a round if a neighbor splits or is removed.
+- A pin may split. It stays where it is, and the new dots appear around it. If all its share is in one cell that it doesn't stand in, one free dot appears in the middle of that cell.
+- Otherwise, an overloaded dot splits into as many dots as its share is worth, and at least two. One that's worth less than two waits a round if a neighbor splits or is removed.
 - A starved dot waits in the same way. It's spared if its share would overload a neighbor, or if it's the heaviest dot. A free dot that holds nothing always goes, with or without patience.
 - A dot's neighbors are those whose cells share an edge with its own. A removal is judged by itself, by handing each cell to the nearest neighbor where it stands. So a dot can still be overloaded by two removals at once, or on a coarse grid by one that isn't its neighbor, and then it splits.
 - A dot may end up outside the limits, since a cell is never divided and some dot has to hold the total. Narrow limits make that common: on a smooth ramp, 10% either way left 28% of the dots below the lower one, and 5% left 80%.

@@ -52,6 +52,8 @@ Positions are exact decimals with two places, measured in cells, so the middle o
 
 **A cell is never divided.** One that's denser than `upper` gets a single large dot. For even spacing, make `amount` about ten times your largest density or more, and use a finer grid if that leaves too few dots.
 
+**A pin can hold a distant town, if that keeps it within `upper`.** A pin that isn't above the limit keeps its share, however far away the cells are, so a small town on blank paper may get no dot of its own. A pin that's above the limit splits, with or without patience, unless all its share is in the cell where it stands. If it's all in one other cell, a free dot appears in the middle of that.
+
 **Setting the same picture changes nothing at all,** whether or not the drawing has settled: not its dots, their patience or its count of rounds. So a live preview can set its picture before every round. Two pictures are the same if they have the same width, height and mask, and the same densities inside the mask. Any other picture restarts the count, so a picture that keeps changing can keep dots moving.
 
 **A new picture stirs the dots around what has changed.** Movement spreads out from the change and usually fades within a few dots, though narrow limits can carry it much further. If the drawing had run out of patience, only the dots whose cells changed and their neighbors get more. `Drawing.new` gives all its dots full patience, so settling saved dots again can move them anywhere that they were still restless.

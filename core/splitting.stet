@@ -21,7 +21,7 @@ type Axis { across: Int, down: Int } where across > 0
 const steepest_slope = 64
 
 // Returns the new dots, apart from a pin, which stands in for the one nearest to it. Returns none
-// if the share is all in one cell.
+// if the share is all in one cell, unless a pin holds it from outside. That cell then gets a dot.
 pub fn offspring(picture: Picture, settings: Settings, dot: Dot, spans: [Span]) -> List<Point>? {
   claim if result is some(found) {
     found.size > 0 and every point in found { picture.contains(point) }
@@ -41,7 +41,11 @@ pub fn offspring(picture: Picture, settings: Settings, dot: Dot, spans: [Span]) 
     }
   }
 
-  if points.size < 2 { return none }
+  if points.size < 2 {
+    own_cell = Point.of_cell(dot.point.column(), dot.point.row())
+    return if dot.is_pinned and points[0] != own_cell { points } else { none }
+  }
+
   if dot.is_pinned and points.find_min_by(point => squared_distance(point, dot.point)) is some(at) {
     _ = points.remove(at)
   }
