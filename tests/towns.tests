@@ -1,6 +1,6 @@
 // Checks that a map's towns are drawn where they are.
 
-import stipple { Dot, Drawing, Picture, Point, Settings, Tooling }
+import stipple { Cells, Dot, Drawing, Picture, Point, Settings, Tooling }
 import ./scene { Scene }
 
 fn settled(take picture: Picture, settings: Settings, dots: [Dot] = []) -> Drawing {
@@ -44,4 +44,54 @@ test "a pin keeps a town only if it stands in that cell, or isn't above the limi
   far = Point { x: 10, y: 10 }
   expect beside_town(far, 1333, patience) == [(far, 1333)]
   expect beside_town(far, 1334, patience) == [(far, 0), (town, 1334)]
+}
+
+fn has_dot_within(drawing: Drawing, reach: Int, place: Point) -> Bool {
+  drawing.dots.any(dot => {
+    (dot.point.x - place.x).units.pow(2) + (dot.point.y - place.y).units.pow(2)
+      <= (100 * reach).pow(2)
+  })
+}
+
+// Returns a ground of density 1, with a square town halfway down it.
+fn on_faint_ground(left: Int, side: Int, density: Int) -> Picture {
+  top = 50 - side / 2
+  scene = Scene.of(100, 100, (x, y) => {
+    if left <= x < left + side and top <= y < top + side { density } else { 1 }
+  })
+
+  scene.picture()
+}
+
+test "a dot finds a town on faint ground, and follows it" {
+  settings = Settings.new(170_000)
+  var drawing = settled(on_faint_ground(left: 18, side: 4, density: 10_000), settings)
+  expect drawing.dots.size == 1 and has_dot_within(drawing, 4, Point { x: 21.76, y: 50 })
+
+  drawing.set_picture(on_faint_ground(left: 63, side: 4, density: 10_000))
+  expect drawing.settle()
+  expect drawing.dots.size == 1 and has_dot_within(drawing, 4, Point { x: 64.12, y: 50 })
+
+  wide = settled(on_faint_ground(left: 10, side: 20, density: 400), settings)
+  expect wide.dots.size == 1 and has_dot_within(wide, 20, Point { x: 21.77, y: 50 })
+}
+
+fn twenty_towns(left: Int) -> Picture {
+  scene = Scene.of(500, 400, (x, y) => {
+    if left <= x % 100 < left + 4 and 48 <= y % 100 < 52 { 10_000 } else { 1 }
+  })
+
+  scene.picture()
+}
+
+test "twenty towns each have a dot, before and after they move" {
+  var drawing = Drawing.new(twenty_towns(33), Settings.new(170_000))
+  for left in [33, 63] {
+    drawing.set_picture(twenty_towns(left))
+    expect drawing.settle() and drawing.dots.size == 20
+    for town in 0..20 {
+      middle = Point { x: Cells(town % 5 * 100 + left + 2), y: Cells(town / 5 * 100 + 50) }
+      expect has_dot_within(drawing, 7, middle)
+    }
+  }
 }
