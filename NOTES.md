@@ -20,6 +20,7 @@
 13. With an increment, the x and y of every hole in a plan are whole multiples of it.
 14. Without one, every hole is exactly on its dot, and the rules of an increment make no difference to the plan.
 15. In a settled drawing, a pin is above the upper limit only if all its share is in the cell where it stands.
+16. With the default tolerance or less, if at least nine tenths of a free dot's share lies within a square of cells, the dot rests no further from its share's weighted center than that square's side. It's excused only if it has run out of patience, or that center is outside the mask.
 
 ## Other rules
 - A cell belongs to the dot nearest to its middle, even across a gap in the mask. A tie goes to the leftmost dot and then the topmost, pinned or not.

@@ -1,6 +1,8 @@
 // Checks that a map's towns are drawn where they are.
 
+import random { Rng }
 import stipple { Cells, Dot, Drawing, Picture, Point, Settings, Tooling }
+import ./plain
 import ./scene { Scene }
 
 fn settled(take picture: Picture, settings: Settings, dots: [Dot] = []) -> Drawing {
@@ -94,4 +96,91 @@ test "twenty towns each have a dot, before and after they move" {
       expect has_dot_within(drawing, 7, middle)
     }
   }
+}
+
+data Cell { column: Int, row: Int, density: Int }
+
+// Tries every square that has one of the cells' columns and one of their rows as its first.
+fn has_nine_tenths_in_square(cells: [Cell], side: Int) -> Bool {
+  share = cells.sum(cell => cell.density)
+  tops = Set.of(cells.map(cell => cell.row))
+  Set.of(cells.map(cell => cell.column)).any(left => {
+    strip = cells.filter(cell => left <= cell.column < left + side)
+    tops.any(top => {
+      held = strip.sum(cell => if top <= cell.row < top + side { cell.density } else { 0 })
+      10 * i128(held) >= 9 * i128(share)
+    })
+  })
+}
+
+// Says that a dot is further from its exact center, which is in the mask, than the side of some
+// square that has nine tenths of its share.
+fn is_too_far(scene: Scene, dot: Dot, cells: [Cell]) -> Bool {
+  var x = 0.5, y = 0.5
+  for cell in cells {
+    x += F64(cell.column) * F64(cell.density) / F64(dot.share)
+    y += F64(cell.row) * F64(cell.density) / F64(dot.share)
+  }
+
+  distance = ((x - F64(dot.point.x)).powi(2) + (y - F64(dot.point.y)).powi(2)).sqrt()
+  shorter = (distance - 1e-9).to_int_clamped(0, 100)
+  scene.covers(Point.of_cell(x.to_int_clamped(0, 100), y.to_int_clamped(0, 100)))
+    and has_nine_tenths_in_square(cells, shorter)
+}
+
+// Runs a few rounds, well within the drawing's patience.
+fn expect_no_rest_too_far(scene: Scene, edit drawing: Drawing) {
+  for _ in 0..3 {
+    dots = drawing.dots
+    var shares = List.filled(dots.size, List<Cell>())
+    for cell, density in scene.densities {
+      if not scene.mask[cell] or density == 0 { continue }
+      (column, row) = (cell % scene.width, cell / scene.width)
+      shares[plain.nearest_dot(dots, column, row)].push(Cell { column, row, density })
+    }
+
+    for index, fate in drawing.step() {
+      if fate is :stayed and not dots[index].is_pinned {
+        expect not is_too_far(scene, dots[index], shares[index])
+      }
+    }
+  }
+}
+
+// Returns a few uneven towns on a ground that has anything from a third of the density to next to
+// none.
+fn random_map(edit rng: Rng) -> Scene {
+  (width, height) = (rng.between(1, 30), rng.between(1, 30))
+  palest = rng.below(2)
+  var scene = Scene.of(width, height, (_, _) => rng.between(palest, 2))
+  for _ in 0..rng.between(1, 3) {
+    (left, top, side) = (rng.below(width), rng.below(height), rng.between(1, 5))
+    mean = width * height * [3, 10, 15, 1000][rng.below(4)] / (side * side)
+    for row in top..min(top + side, height) {
+      for column in left..min(left + side, width) {
+        scene.densities[row * width + column] += rng.between(0, 2 * mean)
+      }
+    }
+  }
+
+  open = [0.8, 1.0][rng.below(2)]
+  Scene { ..scene, mask: scene.mask.map(_ => rng.chance(open)) }
+}
+
+test "no dot rests further from its center than the side of a square with nine tenths of its share" (
+  seed: u32,
+) {
+  var rng = random.new(seed)
+  scene = random_map(edit rng)
+  amount = 1 + scene.densities.sum() / rng.between(1, 4)
+  settings = Settings.new(amount, tolerance: [0.02, 0.02, 0.02 * rng.float()][rng.below(3)])
+  var drawing = Drawing.new(scene.picture(), settings)
+  expect_no_rest_too_far(scene, edit drawing)
+
+  next = random_map(edit rng)
+  drawing.set_picture(next.picture())
+  expect_no_rest_too_far(next, edit drawing)
+
+  drawing = Drawing.new(scene.picture(), settings, scene.random_dots(edit rng))
+  expect_no_rest_too_far(scene, edit drawing)
 }
