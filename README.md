@@ -45,7 +45,7 @@ demo/main.stet draws a shaded ball, moves the light, and prints both drawings:
 |-|-|-|
 | `radius` | 1.0 | The radius, in cells, of a dot that holds exactly `amount`. A dot's area is in proportion to its share. |
 | `lower`, `upper` | `amount` less or plus a third | The limits on a share. The narrower they are, the more dots end up below `lower`. |
-| `tolerance` | 0.02 | How far a dot may rest from its center, as a fraction of its share's width. It's up to 21 times that at a hard edge in the picture. |
+| `tolerance` | 0.02 | How far a dot may rest from its center, as a fraction of its share's width. It's up to 21 times that at a hard edge in the picture, but see below for a town on faint ground. |
 | `patience` | 100 | The rounds that a picture gets, counted from the last time that it changed. After those, dots only split, or go if they're empty, so that the drawing comes to rest. |
 
 Positions are exact decimals with two places, measured in cells, so the middle of the first cell is (0.5, 0.5). A side can have up to 10 million cells, and the total has to fit in an Int.
@@ -53,6 +53,8 @@ Positions are exact decimals with two places, measured in cells, so the middle o
 **A cell is never divided.** One that's denser than `upper` gets a single large dot. For even spacing, make `amount` about ten times your largest density or more, and use a finer grid if that leaves too few dots.
 
 **A pin can hold a distant town, if that keeps it within `upper`.** A pin that isn't above the limit keeps its share, however far away the cells are, so a small town on blank paper may get no dot of its own. A pin that's above the limit splits, with or without patience, unless all its share is in the cell where it stands. If it's all in one other cell, a free dot appears in the middle of that.
+
+**Faint ground doesn't keep a dot from its town.** With the default `tolerance` or less, if at least nine tenths of a free dot's share lies within a square of cells, the dot rests no further from its share's weighted center than that square's side. It's excused only if it has run out of patience, or that center is outside the mask. A larger tolerance has no such limit, and a town that's less of the share may need a smaller one to draw its dot.
 
 **Setting the same picture changes nothing at all,** whether or not the drawing has settled: not its dots, their patience or its count of rounds. So a live preview can set its picture before every round. Two pictures are the same if they have the same width, height and mask, and the same densities inside the mask. Any other picture restarts the count, so a picture that keeps changing can keep dots moving.
 

@@ -13,7 +13,13 @@ const edge_grip = 20.0
 
 // Returns where the dot should move to, or none if it should stay. Ignoring small gains is what
 // lets a drawing come to rest, and keeps a change in one place from stirring all the others.
-pub fn destination(picture: Picture, settings: Settings, dot: Dot, mass: Mass) -> Point? {
+pub fn destination(
+  picture: Picture,
+  settings: Settings,
+  dot: Dot,
+  mass: Mass,
+  is_stray: Bool,
+) -> Point? {
   claim if result is some(point) { not dot.is_pinned and picture.contains(point) }
 
   if dot.is_pinned { return none }
@@ -22,5 +28,6 @@ pub fn destination(picture: Picture, settings: Settings, dot: Dot, mass: Mass) -
   target = try picture.nearest_inside(center)
   gain = distance(dot.point, center) - distance(target, center)
   grip = 1.0 + edge_grip * mass.contrast().powi(2)
-  if gain > settings.tolerance * grip * F64(mass.inked).sqrt() { target } else { none }
+  ignored = if is_stray { 0.0 } else { settings.tolerance * grip * F64(mass.inked).sqrt() }
+  if gain > ignored { target } else { none }
 }

@@ -8,6 +8,7 @@ import ./picture { Picture }
 import ./removing
 import ./settings { Settings }
 import ./splitting
+import ./straying { find_strays }
 import ./territory { Territory, survey }
 
 pub fn plan(
@@ -31,10 +32,12 @@ pub fn plan(
   })
 
   territories = survey(picture, runs, is_unbalanced)
+  is_stray = find_strays(picture, settings, dots, runs, territories)
   var fates = List.filled(dots.size, Fate.stayed)
   for index, dot in dots {
     if is_winding_down[index] { continue }
-    if moving.destination(picture, settings, dot, territories[index].mass) is some(point) {
+    mass = territories[index].mass
+    if moving.destination(picture, settings, dot, mass, is_stray[index]) is some(point) {
       fates[index] = :moved(point)
     }
   }

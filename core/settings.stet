@@ -1,5 +1,7 @@
 // How much density a dot should hold, and how large it's drawn.
 
+pub const default_tolerance = 0.02
+
 pub type Settings {
   pub readonly amount: Int,
   pub readonly lower: Int,
@@ -29,7 +31,8 @@ pub SettingsError is Shown {
 // - radius is the size, in cells, of a dot that holds just that much.
 // - lower and upper are the limits on a share. They default to a third below and above the amount.
 // - tolerance is how far a dot may rest from its center, as a fraction of the width of its share.
-//   It's widened at hard edges in the picture.
+//   It's widened at hard edges in the picture. But with 0.02 or less, a dot rests no further away
+//   than the side of any square of cells that has nine tenths of its share.
 // - patience is how many rounds a picture gets before the drawing winds down. From then on dots
 //   only split, or go if they're empty, so that a few restless ones can't keep it going.
 pub fn Settings.new(
@@ -37,7 +40,7 @@ pub fn Settings.new(
   radius: F64 = 1.0,
   lower: Int? = none,
   upper: Int? = none,
-  tolerance: F64 = 0.02,
+  tolerance: F64 = default_tolerance,
   patience: Size = 100,
 ) -> Settings fails SettingsError {
   // The limits that a drawing's claims speak of are the ones that were given.

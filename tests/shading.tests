@@ -43,6 +43,11 @@ test "dark spots on a pale ground come to rest, and keep their dots" {
   expect is_within(8, in_spots, 288)
 }
 
+test "pen strokes on a faint ground come to rest well within their patience" {
+  strokes = picture_of((x, y) => if (x + y / 3) % 90 < 3 { 255 } else { 1 })
+  for amount in 2500..2600 by 20 { _ = settled(Drawing.new(strokes, Settings.new(amount))) }
+}
+
 test "limits too narrow to meet still end in a drawing that's at rest" {
   settings = Settings.new(9000, lower: 8900, upper: 9100, patience: 10)
   drawing = settled(Drawing.new(picture_of((x, y) => x + y), settings))

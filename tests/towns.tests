@@ -1,7 +1,7 @@
 // Checks that a map's towns are drawn where they are.
 
 import random { Rng }
-import stipple { Cells, Dot, Drawing, Picture, Point, Settings, Tooling }
+import stipple { Cells, Dot, Drawing, Fate, Picture, Point, Settings, Tooling }
 import ./plain
 import ./scene { Scene }
 
@@ -183,4 +183,39 @@ test "no dot rests further from its center than the side of a square with nine t
 
   drawing = Drawing.new(scene.picture(), settings, scene.random_dots(edit rng))
   expect_no_rest_too_far(scene, edit drawing)
+}
+
+// Returns what becomes of a lone free dot in one round.
+fn fate_at(point: Point, scene: Scene, tolerance: F64 = 0.02) -> Fate {
+  settings = Settings.new(1, upper: Int.max_value(), tolerance: tolerance)
+  var drawing = Drawing.new(scene.picture(), settings, [Dot { point }])
+  drawing.step()[0]
+}
+
+// Returns a town of one cell, in the very middle of 440 others.
+fn lone_town(density: Int, ground: Int) -> Scene {
+  Scene.of(21, 21, (x, y) => if x == 10 and y == 10 { density } else { ground })
+}
+
+test "exactly nine tenths is enough to draw a dot, however heavy the cells are" {
+  ground = each(1, Int.max_value() / 4400)
+  scene = lone_town(9 * 440 * ground, ground)
+  expect fate_at(Point { x: 11.51, y: 10.5 }, scene) == :moved(Point.of_cell(10, 10))
+  expect fate_at(Point { x: 11.4, y: 10.5 }, scene) == :stayed
+}
+
+test "a tolerance above the default lets a dot rest further from a town" {
+  expect fate_at(Point { x: 15, y: 10.5 }, lone_town(100_000, 1), tolerance: 0.03) == :stayed
+}
+
+test "it's the exact center that counts, though it rounds toward the dot or out of the mask" {
+  // The center's x is 10.497.
+  var scene = lone_town(100_000, 1)
+  scene.densities[10 * 21] += 30
+  expect fate_at(Point { x: 11.5, y: 10.5 }, scene) == :moved(Point.of_cell(10, 10))
+
+  // Now it's 10.998, and the next cell is left out.
+  scene.densities[10 * 21 + 20] += 5295
+  scene.mask[10 * 21 + 11] = false
+  expect fate_at(Point { x: 9.99, y: 10.5 }, scene) == :moved(Point.of_cell(10, 10))
 }
