@@ -1,7 +1,7 @@
 // Checks that a new picture stirs the dots where it has changed, and leaves the others alone.
 
 import random
-import stipple { Dot, Drawing, Fate, Picture, Point, Settings }
+import stipple { Cells, Dot, Drawing, Fate, Picture, Point, Settings }
 import ./scene { Scene, random_settings }
 
 fn ramp() -> Scene { Scene.of(120, 120, (x, y) => x + y) }
@@ -143,4 +143,34 @@ test "a new drawing gives all its dots their patience back" {
   stopped = stopped_row()
   expect movers(Drawing.new(stopped.picture, stopped.settings, stopped.dots), row())
     == [0, 1, 2, 3, 4, 5]
+}
+
+// Runs a round, raises the first cell, runs another, and returns each dot's x.
+fn row_after_edit(patience: Size) -> List<Cells> {
+  var scene = Scene.of(128, 1, (_, _) => 2)
+  var drawing = Drawing.new(
+    scene.picture(),
+    Settings.new(1, upper: 1000, patience: patience),
+    [0, 1, 7, 17, 33, 62].map(column => Dot { point: Point.of_cell(column, 0) }),
+  )
+
+  _ = drawing.step()
+  expect drawing.dots.map(dot => dot.point.x) == [0.5, 3, 9, 19.5, 37, 88]
+  scene.densities[0] = 3
+  drawing.set_picture(scene.picture())
+  _ = drawing.step()
+  drawing.dots.map(dot => dot.point.x)
+}
+
+test "patience has run out as soon as its last round has been run" {
+  expect row_after_edit(patience: 1) == [0.9, 4, 9, 19.5, 37, 88]
+  expect row_after_edit(patience: 2) == [0.9, 4, 10, 21, 45.5, 95.5]
+}
+
+test "an edit to one corner after exactly 100 rounds moves nothing in the far half" {
+  var scene = Scene.of(300, 300, (x, y) => if x % 60 == 30 and y % 60 == 30 { 100_000 } else { 1 })
+  var drawing = Drawing.new(scene.picture(), Settings.new(10_000))
+  for _ in 0..100 { _ = drawing.step() }
+  scene.densities[0] = 2
+  expect movers(drawing, scene).count(index => drawing.dots[index].point.x >= 150) == 0
 }
