@@ -34,6 +34,8 @@ pub type Drawing {
   claim are_sized(@settings, @dots)
   claim every dot in @dots { @picture.contains(dot.point) }
   claim every pub method { pins(@dots) == pins(old @dots) }
+  // Patience has run out as soon as its last round has been run.
+  claim @rounds < @settings.patience or not @is_winding_down.has(false)
 
 // The index is the pin's place among the dots that were given.
 pub data PinOutsideMask { index: Int, point: Point }

@@ -2,6 +2,7 @@
 
 import random
 import stipple { Cells, Dot, Drawing, Fate, Picture, Point, Settings }
+import ./plain
 import ./scene { Scene, random_settings }
 
 fn ramp() -> Scene { Scene.of(120, 120, (x, y) => x + y) }
@@ -173,4 +174,41 @@ test "an edit to one corner after exactly 100 rounds moves nothing in the far ha
   for _ in 0..100 { _ = drawing.step() }
   scene.densities[0] = 2
   expect movers(drawing, scene).count(index => drawing.dots[index].point.x >= 150) == 0
+}
+
+// Returns the dot that has this cell, and those whose cells share an edge with that dot's.
+fn dots_around(scene: Scene, dots: [Dot], cell: Int) -> Set<Int> {
+  owners = List.filled_by(scene.mask.size, at => {
+    plain.nearest_dot(dots, at % scene.width, at / scene.width)
+  })
+
+  var around = Set.of([owners[cell]])
+  for at, owner in owners {
+    left = if at % scene.width > 0 { owners[at - 1] } else { owner }
+    above = owners.get(at - scene.width) else owner
+    for pair in [[owner, left], [owner, above]] {
+      if pair.has(owners[cell]) { around.extend(pair) }
+    }
+  }
+
+  around
+}
+
+test "from the last round of patience on, an edit moves only its own dot and the neighbors" (
+  seed: u32,
+) {
+  var rng = random.new(seed)
+  var scene = Scene.of(rng.between(1, 20), rng.between(1, 20), (_, _) => rng.between(1, 9))
+  settings = Settings.new(rng.between(10, 90), tolerance: 0.0, patience: rng.below(4))
+  var drawing = Drawing.new(scene.picture(), settings, scene.random_dots(edit rng))
+  for _ in 0..3 {
+    for _ in 0..settings.patience + rng.below(2) { _ = drawing.step() }
+
+    cell = rng.below(scene.densities.size)
+    scene.densities[cell] += 1
+    moved = movers(drawing, scene)
+    expect dots_around(scene, drawing.dots, cell).has_all(Set.of(moved))
+    expect settings.patience > 0 or moved.is_empty()
+    drawing.set_picture(scene.picture())
+  }
 }
