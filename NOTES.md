@@ -39,7 +39,7 @@
 - A pin is never drawn smaller than a dot that holds the lower limit, so it shows on blank paper.
 - The limits must satisfy 1 <= lower <= amount <= upper. A negative density inside the mask is refused.
 - A radius is refused if it would give any share from 1 to the largest Int a size that's infinite or 0.
-- A dot that has run out of patience gets more from a new picture only if its own place or cells have changed, or a neighbor's. The dots that it splits into have none either.
+- Patience has run out as soon as its last round has been run. A dot that has run out gets more from a new picture only if its own place or cells have changed, or a neighbor's. The dots that it splits into have none either.
 - Saved dots get full patience, as do any that are given to `Drawing.new`.
 - The same picture, settings and starting dots, followed by the same calls, always give the same drawing.
 

@@ -58,7 +58,7 @@ Positions are exact decimals with two places, measured in cells, so the middle o
 
 **Setting the same picture changes nothing at all,** whether or not the drawing has settled: not its dots, their patience or its count of rounds. So a live preview can set its picture before every round. Two pictures are the same if they have the same width, height and mask, and the same densities inside the mask. Any other picture restarts the count, so a picture that keeps changing can keep dots moving.
 
-**A new picture stirs the dots around what has changed.** Movement spreads out from the change and usually fades within a few dots, though narrow limits can carry it much further. If the drawing had run out of patience, only the dots whose cells changed and their neighbors get more. `Drawing.new` gives all its dots full patience, so settling saved dots again can move them anywhere that they were still restless.
+**A new picture stirs the dots around what has changed.** Movement spreads out from the change and usually fades within a few dots, though narrow limits can carry it much further. Patience has run out as soon as its last round has been run, and from then on only the dots whose cells changed and their neighbors get more. `Drawing.new` gives all its dots full patience, so settling saved dots again can move them anywhere that they were still restless.
 
 **To pin a dot that's already there,** set its `is_pinned` in the list that you give to `Drawing.new`, or add a pin in the very same place. The pin takes its cells, and the free dot goes in the next round. Two pins in one place both stay.
 
@@ -155,7 +155,7 @@ These are only tested:
 - That dots move to their centers, that they do split, that drawings settle and stay settled, and that the number of dots follows the shading.
 - That a starved dot goes just when its neighbors have room for its share, unless it's the heaviest or is waiting for one of them.
 - That a free dot outside a new mask lands in the mask's *nearest* cell.
-- That a change at one end leaves the dots at the other, on flat gray, a ramp and a dot map, and which dots get more patience from a new picture. REVIEWS.md has a case where too many do.
+- That a change at one end leaves the dots at the other, on flat gray, a ramp and a dot map, and which dots get more patience from a new picture.
 - That a dot's area is in proportion to its share, and that a radius which is accepted gives only finite sizes.
 - That a free dot which has room gets a hole, and of the right size. The proofs don't say which dots are too small, which drill a dot wants, or how far each hole grows.
 - The rest of a plan: the order of turns, which pin and which fault a refusal names, the counts and open areas, and that it reads back from JSON. Plans are compared with a plain model that tries every hole and every cell.

@@ -86,7 +86,8 @@ pub fn Drawing.new(take picture: Picture, settings: Settings, from: [Dot] = []) 
   }
 
   runs = share_out(picture, settings, edit dots)
-  Drawing { picture, settings, dots, runs, is_winding_down: List.filled(dots.size, false) }
+  is_winding_down = List.filled(dots.size, settings.patience == 0)
+  Drawing { picture, settings, dots, runs, is_winding_down }
 }
 
 // Swaps in another picture, and keeps the dots as Drawing.new does. They have their new shares at
@@ -115,8 +116,9 @@ pub fn Drawing.set_picture(edit self, take picture: Picture) fails PinOutsideMas
   // has changed. So only those around the change get it.
   if @is_winding_down.has(true) and next.dots.size == @dots.size {
     is_near = near_change(self, next)
-    next.is_winding_down =
-      List.filled_by(@dots.size, index => @is_winding_down[index] and not is_near[index])
+    for index, was_winding_down in @is_winding_down {
+      if was_winding_down and not is_near[index] { next.is_winding_down[index] = true }
+    }
   }
 
   self = next
@@ -154,13 +156,13 @@ pub fn Drawing.step(edit self) -> List<Fate> {
   claim @rounds == old @rounds + 1
   claim identical(@picture, old @picture) and identical(@settings, old @settings)
 
-  if @rounds >= @settings.patience { @is_winding_down = List.filled(@dots.size, true) }
   fates = round.plan(@picture, @settings, @dots, @runs, @is_winding_down)
   proof apart_unless_empty(@picture, @dots)
   proof lawful_outcome(@picture, @settings, @dots, fates, fates.size)
   @rounds += 1
   @is_winding_down = inherited(@is_winding_down, @dots, fates)
   @dots = successors(@dots, fates)
+  if @rounds >= @settings.patience { @is_winding_down = List.filled(@dots.size, true) }
   @runs = share_out(@picture, @settings, edit @dots)
   fates
 }
