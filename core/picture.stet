@@ -22,6 +22,8 @@ pub type Picture {
     and @running[@width * @height] >= 0
   claim every cell in 1..@running.size { @running[cell - 1] <= @running[cell] }
   claim @mask.size == @width * @height and @edges.size == @height
+  // Its memory follows the number of cells, however long a side is.
+  claim @edges.size <= @mask.size
   claim every row, columns in @edges {
     every column in columns { 0 <= column < @width and @mask[row * @width + column] }
   }

@@ -62,6 +62,9 @@ pub fn Sheet.new(columns: Side, rows: Side, take places: List<Point>, gap: Int) 
   claim result.gap == gap and result.places == old places
   claim every radius in result.radii { radius == 0 }
 
+  // Its memory follows the number of places, whatever the size and shape of the grid.
+  claim every row in result.tiles { result.tiles.size * row.size <= 3 * (result.places.size + 1) }
+
   // There's about one tile for each place, unless a wide gap would have a search cover many.
   (width, height) = (columns * units_per_cell, rows * units_per_cell)
   tile_side = max((width * height / (places.size + 1)).isqrt() + 1, gap)
