@@ -12,7 +12,7 @@ pub type Picture {
   // Item i is the density inside the mask of the cells before cell i, counting row by row. Any
   // stretch of cells is then weighed by one subtraction.
   running: List<Int>,
-  // For each row, the columns in which a stretch of the mask starts or ends.
+  // For each row that has cells, the columns in which a stretch of the mask starts or ends.
   edges: List<List<Int>>,
   // The rows that have some of the mask, from the top down.
   open_rows: List<Int>,
@@ -21,7 +21,7 @@ pub type Picture {
     and @running[0] == 0
     and @running[@width * @height] >= 0
   claim every cell in 1..@running.size { @running[cell - 1] <= @running[cell] }
-  claim @mask.size == @width * @height and @edges.size == @height
+  claim @mask.size == @width * @height and @edges.size == if @width > 0 { @height } else { 0 }
   // Its memory follows the number of cells, however long a side is.
   claim @edges.size <= @mask.size
   claim every row, columns in @edges {
@@ -30,7 +30,7 @@ pub type Picture {
   claim every row, columns in @edges {
     columns.size > 0 or every column in 0..@width { not @mask[row * @width + column] }
   }
-  claim every row in @open_rows { 0 <= row < @height and not @edges[row].is_empty() }
+  claim every row in @open_rows { 0 <= row < @edges.size and not @edges[row].is_empty() }
   claim every row, columns in @edges { columns.is_empty() or @open_rows.has(row) }
   // These follow from the mask alone, so == tells whether two pictures are the same.
   claim every row, columns in @edges {
@@ -103,7 +103,8 @@ pub fn Picture.new(width: Int, height: Int, densities: [Int], mask: [Bool]) -> P
     running[cell + 1] = running[cell].checked_add(density) else fail :total_too_large
   }
 
-  edges = List.filled_by(height, row => find_edges(mask[row * width..(row + 1) * width]))
+  row_count = if width > 0 { height } else { 0 }
+  edges = List.filled_by(row_count, row => find_edges(mask[row * width..(row + 1) * width]))
   open_rows = find_open_rows(edges)
   Picture { width, height, mask, running, edges, open_rows }
 }
@@ -360,7 +361,7 @@ pub fn Picture.nearest_inside(self, point: Point) -> Point? {
 }
 
 fn Picture.nearest_in_row(self, point: Point, row: Int) -> Point? {
-  require 0 <= row < @height
+  require 0 <= row < @edges.size
   claim if result is some(found) { @contains(found) } else { @edges[row].is_empty() }
 
   column = point.column()

@@ -66,8 +66,12 @@ pub fn Sheet.new(columns: Side, rows: Side, take places: List<Point>, gap: Int) 
   claim every row in result.tiles { result.tiles.size * row.size <= 3 * (result.places.size + 1) }
 
   // There's about one tile for each place, unless a wide gap would have a search cover many.
+  // A thin grid is one tile across, so its length decides that, and not its area.
   (width, height) = (columns * units_per_cell, rows * units_per_cell)
-  tile_side = max((width * height / (places.size + 1)).isqrt() + 1, gap)
+  count = places.size + 1
+  even_side = max((width * height / count).isqrt(), max(width, height) / count) + 1
+  tile_side = max(even_side, gap)
+  proof tiles_are_few(width, height, count, tile_side)
   tiles = List.filled(height / tile_side + 1, List.filled(width / tile_side + 1, List<Int>()))
   Sheet { gap, radii: List.filled(places.size, 0), places, width, height, tile_side, tiles }
 }
