@@ -1,0 +1,50 @@
+// Holds plans with wide margins to the time that it takes to settle the dots, or a second if that's
+// more. The dots are in a patch that settles quickly, far from any edge.
+
+import stipple { Cells, Drawing, Picture, Plan, Settings, Tooling }
+
+data Broken { plan: Text, rule: Text }
+
+const width = 4000
+const height = 3000
+
+fn timed_plan(drawing: Drawing, margin: Cells, increment: Cells?, allowed: Duration) -> Plan {
+  tooling = Tooling.new([0.5, 1], gap: 0, margin: margin)
+  start = Clock.monotonic()
+  plan = if increment is some(length) {
+    drawing.rounded_cutting_plan(tooling, length)
+  } else {
+    drawing.cutting_plan(tooling)
+  }
+
+  time = Clock.monotonic() - start
+  name = "a margin of {margin}, in increments of {increment else 0.01}"
+  Console.print("{name}: {plan.holes.size} holes, {time}")
+  if time > allowed {
+    fail Broken { plan: name, rule: "it takes no longer than {allowed}" }
+  }
+
+  plan
+}
+
+fn main() {
+  densities = List.filled_by(width * height, cell => {
+    if 1750 <= cell % width < 2250 and 1250 <= cell / width < 1750 { 100 } else { 0 }
+  })
+
+  var drawing = Drawing.new(Picture.unmasked(width, height, densities), Settings.new(250))
+  start = Clock.monotonic()
+  _ = drawing.settle()
+  allowed = max(Clock.monotonic() - start, 1s)
+
+  increments: List<Cells?> = [none, 0.25]
+  for increment in increments {
+    narrow = timed_plan(drawing, 2, increment, allowed)
+    for margin in [500, 900] {
+      wide = timed_plan(drawing, Cells(margin), increment, allowed)
+      if wide != narrow or wide.holes.size < 90_000 {
+        fail Broken { plan: "a margin of {margin}", rule: "it has the holes of a narrow margin" }
+      }
+    }
+  }
+}
