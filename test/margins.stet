@@ -8,6 +8,21 @@ data Broken { plan: Text, rule: Text }
 const width = 4000
 const height = 3000
 
+type Shape = rectangle | circle | diamond | specks | slats
+
+// Each shape leaves at least 600 cells around the patch. A circle's edge is about as near in every
+// row, a diamond's comes nearer with each, and the last two have thousands of edges in a row.
+fn Shape.covers(self, cell: Int) -> Bool {
+  (x, y) = (cell % width - width / 2, cell / width - height / 2)
+  match self {
+    :rectangle => true
+    :circle => x * x + y * y < 1450 * 1450
+    :diamond => x.abs() + y.abs() < 1500
+    :specks => x * x + y * y < 1000 * 1000 or cell * cell % 1009 < 700
+    :slats => x.abs() < 1000 or x % 2 == 0
+  }
+}
+
 fn timed_plan(drawing: Drawing, margin: Cells, increment: Cells?, allowed: Duration) -> Plan {
   tooling = Tooling.new([0.5, 1], gap: 0, margin: margin)
   start = Clock.monotonic()
@@ -45,6 +60,16 @@ fn main() {
       if wide != narrow or wide.holes.size < 90_000 {
         fail Broken { plan: "a margin of {margin}", rule: "it has the holes of a narrow margin" }
       }
+    }
+  }
+
+  // The margins go from one that leaves every hole to one that leaves none.
+  for shape in Shape.all {
+    Console.print(shape.name)
+    mask = List.filled_by(width * height, cell => shape.covers(cell))
+    drawing.set_picture(Picture.new(width, height, densities, mask))
+    for margin in [500, 900, 1250, 1440, 1_000_000] {
+      _ = timed_plan(drawing, Cells(margin), none, allowed)
     }
   }
 }
