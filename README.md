@@ -113,7 +113,7 @@ Each dot wants the drill that's nearest to its radius. Pins take their turns fir
 
 Lowering `radius` doesn't make room for a crowded dot, since every hole starts at the smallest drill anyway. It does help when dark areas keep their holes, but those are smaller than they `wanted`, and `open_area` falls well short of `dot_area`.
 
-With 100,000 dots on 12 million cells, a plan takes about as long as one or two rounds, or about ten with a very wide margin or thousands of drills.
+With 100,000 dots on 12 million cells, a plan takes about as long as one or two rounds whatever the margin, or about ten with thousands of drills. A grid without cells gets its empty plan at once, however long its other side is.
 
 ### If your machine moves in increments
 Give the increment along with the tooling. For a table that moves a quarter of a cell at a time, change the plan's line above to:
@@ -153,11 +153,14 @@ These hold whenever you ask for a cutting plan, with or without an increment, an
 
 These are only tested:
 - That dots move to their centers, that they do split, that drawings settle and stay settled, and that the number of dots follows the shading.
+- That in a settled drawing, a pin is above `upper` only if all its share is in the cell where it stands.
+- That faint ground doesn't keep a dot from its town. Dots that rest are checked against every square, on random maps.
 - That a starved dot goes just when its neighbors have room for its share, unless it's the heaviest or is waiting for one of them.
 - That a free dot outside a new mask lands in the mask's *nearest* cell.
 - That a change at one end leaves the dots at the other, on flat gray, a ramp and a dot map, and which dots get more patience from a new picture.
 - That a dot's area is in proportion to its share, and that a radius which is accepted gives only finite sizes.
 - That a free dot which has room gets a hole, and of the right size. The proofs don't say which dots are too small, which drill a dot wants, or how far each hole grows.
 - The rest of a plan: the order of turns, which pin and which fault a refusal names, the counts and open areas, and that it reads back from JSON. Plans are compared with a plain model that tries every hole and every cell.
-- That a plan for 100,000 dots on 12 million cells takes no longer than settling them, with or without an increment. That's timed on one shaded panel, and REVIEWS.md has another where a wide margin takes longer.
+- That a plan for 100,000 dots on 12 million cells takes no longer than settling them, with or without an increment. That's timed on one shaded panel. A patch that settles quickly is allowed a second, and is timed with margins of up to a million cells, in masks of five shapes.
+- That the plan for a grid without cells needs next to no memory.
 - That no call panics. Indexes and arithmetic are checked at run time.

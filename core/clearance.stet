@@ -1,5 +1,6 @@
 // How far a point is from everything outside the mask. Lengths are in hundredths of a cell.
 
+import ./band { Band }
 import ./picture { Picture }
 import ./point { Point, max_side, units_per_cell }
 
@@ -42,41 +43,114 @@ proof fn far_rows_are_clear(picture: Picture, point: Point) {
   }
 }
 
+// A disc that's clear of the first row beyond each end of the grid is clear of the rest.
+proof fn outer_rows_are_clear(picture: Picture, point: Point, radius: Int, row: Int) {
+  require point.row() < picture.height
+  claim if clears_row(picture, point, radius, -1)
+      and clears_row(picture, point, radius, picture.height) {
+    0 <= row < picture.height or clears_row(picture, point, radius, row)
+  }
+
+  end = if row < 0 { -1 } else { picture.height }
+  if not (0 <= row < picture.height) and clears_row(picture, point, radius, end) {
+    prove clears_cell(point, radius, point.column(), end)
+    prove radius <= offset(point.y.units, end)
+    far_rows_are_clear(picture, point)
+  }
+}
+
+spec fn clears_rows(picture: Picture, point: Point, radius: Int, top: Int, bottom: Int) -> Bool {
+  every row in top..bottom { clears_row(picture, point, radius, row) }
+}
+
 // Returns the radius of the largest disc around the point that stays inside the mask, or limit if
-// that's less. It only looks at the rows that are within the limit.
-pub fn clearance(picture: Picture, point: Point, limit: Int) -> Int {
-  require limit >= 0
+// that's less. Once it knows that the answer is below least, it returns any radius that is.
+pub fn clearance(picture: Picture, all_rows: Band, point: Point, least: Int, limit: Int) -> Int {
+  require least >= 0, limit >= 0
+  proved require all_rows.is_all_of(picture) and point.row() < picture.height
   claim 0 <= result <= limit
-  claim every reach in 0..limit + 1 { stays_inside(picture, point, reach) == (reach <= result) }
+  claim every reach in least..limit + 1 { stays_inside(picture, point, reach) == (reach <= result) }
 
-  // Each loop ends at the latest in the first row beyond the grid.
-  var radius = min(limit, max_side * units_per_cell), row = point.row()
+  // The point's own row and those beyond the grid often leave the bands nothing to do.
+  var radius = min(limit, max_side * units_per_cell)
   proof no_wider_than_a_grid(picture, point)
+  radius = narrowed(picture, point, point.row(), radius)
+  radius = narrowed(picture, point, -1, radius)
+  radius = narrowed(picture, point, picture.height, radius)
+  prove every reach in radius + 1..limit + 1 { not stays_inside(picture, point, reach) }
+  prove every reach in 0..radius + 1 {
+    every row: Int {
+      0 <= row < picture.height or clears_row(picture, point, reach, row)
+    }
+  } by {
+    outer_rows_are_clear(picture, point, reach, row)
+  }
+
+  narrowed_by_band(picture, point, all_rows, least, radius)
+}
+
+// Shrinks a disc until it's clear of a band's cells that are outside the mask, or is below least.
+fn narrowed_by_band(picture: Picture, point: Point, band: Band, least: Int, radius: Int) -> Int {
+  proved require band.is_true_to(picture) and least >= 0 and radius >= 0
+  claim 0 <= result <= radius
+  claim every reach in least..radius + 1 {
+    clears_rows(picture, point, reach, band.top, band.bottom) == (reach <= result)
+  }
+
+  if radius < least { return radius }
+  if radius * radius <= squared_room(point, band) {
+    prove every reach in least..radius + 1 {
+      every row in band.top..band.bottom { clears_row(picture, point, reach, row) }
+    } by {
+      room_is_clear(picture, point, band, reach, row)
+    }
+
+    return radius
+  }
+
+  [upper, lower] =
+    band.halves else return narrowed_by_rows(picture, point, band.top, band.bottom, radius)
+
+  // The half with less room goes first, since the disc may then pass over the other.
+  first = Int(squared_room(point, lower) < squared_room(point, upper))
+  halfway = narrowed_by_band(picture, point, band.halves[first], least, radius)
+  narrowed_by_band(picture, point, band.halves[1 - first], least, halfway)
+}
+
+// Returns the square of a distance within which all of a band's cells are inside the mask.
+fn squared_room(point: Point, band: Band) -> Int {
+  (x, y) = (point.x.units, point.y.units)
+  down = max(max(band.top * units_per_cell - y, y - band.bottom * units_per_cell), 0)
+  opening = band.opening_at(point.column()) else return down * down
+  across = min(x - opening.start * units_per_cell, opening.end * units_per_cell - x)
+  across * across + down * down
+}
+
+proof fn room_is_clear(picture: Picture, point: Point, band: Band, radius: Int, row: Int) {
+  require band.is_true_to(picture), band.top <= row < band.bottom
+  require radius * radius <= squared_room(point, band)
+  claim clears_row(picture, point, radius, row)
+}
+
+fn narrowed_by_rows(picture: Picture, point: Point, top: Int, bottom: Int, radius: Int) -> Int {
+  proved require radius >= 0 and top <= bottom
+  claim 0 <= result <= radius
+  claim every reach in 0..radius + 1 {
+    clears_rows(picture, point, reach, top, bottom) == (reach <= result)
+  }
+
+  var clear = radius
   proof far_rows_are_clear(picture, point)
-  while distance_to_line(point.y.units, row) < radius {
-    // Any larger disc has met a cell outside the mask, and no other meets one in the rows so far.
-    invariant every reach in radius + 1..limit + 1 { not stays_inside(picture, point, reach) }
+  for row in top..bottom {
+    invariant 0 <= clear <= radius
     invariant every reach in 0..radius + 1 {
-      every done in row + 1..point.row() + 1 { clears_row(picture, point, reach, done) }
+      clears_rows(picture, point, reach, top, row) == (reach <= clear)
     }
 
-    radius = narrowed(picture, point, row, radius)
-    row -= 1
+    if distance_to_line(point.y.units, row) < clear { clear = narrowed(picture, point, row, clear) }
   }
 
-  row = point.row() + 1
-  while distance_to_line(point.y.units, row) < radius {
-    invariant 0 <= radius <= limit and row > point.row()
-    invariant every reach in radius + 1..limit + 1 { not stays_inside(picture, point, reach) }
-    invariant every reach in 0..radius + 1 {
-      every done: Int { done >= row or clears_row(picture, point, reach, done) }
-    }
-
-    radius = narrowed(picture, point, row, radius)
-    row += 1
-  }
-
-  radius
+  clear
 }
 
 // Shrinks a disc until it's clear of the cells of one row that are outside the mask.

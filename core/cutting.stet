@@ -3,6 +3,7 @@
 part cutting_proof
 
 import json { Json }
+import ./band { Band }
 import ./clearance { clearance, no_wider_than_a_grid, stays_inside }
 import ./dot { Dot }
 import ./picture { Picture }
@@ -38,8 +39,9 @@ pub fn cuts(picture: Picture, dots: [Dot], places: [Point?], tooling: Tooling) -
   }
 
   wants = dots.map(dot => tooling.wanted_by(dot))
+  all_rows = Band.of(picture, 0, picture.height)
   limits = List.filled_by(dots.size, index => {
-    limit_of(picture, places[index], wants[index], tooling.margin)
+    limit_of(picture, all_rows, places[index], wants[index], tooling.margin)
   })
 
   proof first_pins_decide(picture, dots, places, tooling, wants, limits)
@@ -74,7 +76,15 @@ fn cut_of(dot: Dot, want: Cells?, limit: Cells, radius: Int, tooling: Tooling) -
 
 // Returns the largest radius that keeps the margin and is no more than the dot wants. It's 0 or
 // less if there's none.
-fn limit_of(picture: Picture, place: Point?, wanted: Cells?, margin: Cells) -> Cells {
+fn limit_of(
+  picture: Picture,
+  all_rows: Band,
+  place: Point?,
+  wanted: Cells?,
+  margin: Cells,
+) -> Cells {
+  proved require all_rows.is_all_of(picture)
+  proved require if place is some(point) { point.row() < picture.height }
   proved require margin >= 0 and (wanted else 0) >= 0
   claim result <= (wanted else 0)
   claim every radius in 1..(wanted else 0).units + 1 {
@@ -84,7 +94,8 @@ fn limit_of(picture: Picture, place: Point?, wanted: Cells?, margin: Cells) -> C
   radius = wanted else return 0
   point = place else return 0
   proof no_wider_than_a_grid(picture, point)
-  Cells.units(clearance(picture, point, radius.units.saturating_add(margin.units))) - margin
+  limit = radius.units.saturating_add(margin.units)
+  Cells.units(clearance(picture, all_rows, point, least: margin.units, limit: limit)) - margin
 }
 
 // Gives a hole to the first pin in each place, and returns those pins in order.

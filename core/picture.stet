@@ -273,6 +273,25 @@ internal spec fn Picture.is_open(self, column: Int, row: Int) -> Bool {
   0 <= column < @width and 0 <= row < @height and @mask[row * @width + column]
 }
 
+// Marks the columns that are inside the mask in every row from top up to but not including bottom.
+internal fn Picture.open_columns(self, top: Int, bottom: Int) -> List<Bool> {
+  proved require 0 <= top <= bottom <= @height
+  claim every column, is_inside in result {
+    is_inside == every row in top..bottom { @is_open(column, row) }
+  }
+
+  var columns = List.filled(@width, true)
+  for row in top..bottom {
+    invariant every column, is_inside in columns {
+      is_inside == every done in top..row { @is_open(column, done) }
+    }
+
+    for column, edit is_inside in columns { is_inside = @mask[row * @width + column] and is_inside }
+  }
+
+  columns
+}
+
 // Returns the whole stretch of the mask that has this cell, or none if the cell is outside it.
 internal fn Picture.stretch_at(self, column: Int, row: Int) -> Span? {
   claim (result is none) == not @is_open(column, row)
