@@ -1,5 +1,5 @@
 // Holds plans with wide margins to the time that it takes to settle the dots, or a second if that's
-// more. The dots are in a patch that settles quickly, far from any edge.
+// more. The dots are in patches that settle quickly.
 
 import stipple { Cells, Drawing, Picture, Plan, Settings, Tooling }
 
@@ -23,8 +23,14 @@ fn Shape.covers(self, cell: Int) -> Bool {
   }
 }
 
-fn timed_plan(drawing: Drawing, margin: Cells, increment: Cells?, allowed: Duration) -> Plan {
-  tooling = Tooling.new([0.5, 1], gap: 0, margin: margin)
+fn timed_plan(
+  drawing: Drawing,
+  margin: Cells,
+  increment: Cells?,
+  allowed: Duration,
+  drills: [Cells] = [0.5, 1],
+) -> Plan {
+  tooling = Tooling.new(drills, gap: 0, margin: margin)
   start = Clock.monotonic()
   plan = if increment is some(length) {
     drawing.rounded_cutting_plan(tooling, length)
@@ -42,15 +48,20 @@ fn timed_plan(drawing: Drawing, margin: Cells, increment: Cells?, allowed: Durat
   plan
 }
 
-fn main() {
+// Settles a drawing, and returns the time that a plan for it is allowed.
+fn timed_settle(edit drawing: Drawing) -> Duration {
+  start = Clock.monotonic()
+  _ = drawing.settle()
+  max(Clock.monotonic() - start, 1s)
+}
+
+fn check_middle_patch() {
   densities = List.filled_by(width * height, cell => {
     if 1750 <= cell % width < 2250 and 1250 <= cell / width < 1750 { 100 } else { 0 }
   })
 
   var drawing = Drawing.new(Picture.unmasked(width, height, densities), Settings.new(250))
-  start = Clock.monotonic()
-  _ = drawing.settle()
-  allowed = max(Clock.monotonic() - start, 1s)
+  allowed = timed_settle(edit drawing)
 
   increments: List<Cells?> = [none, 0.25]
   for increment in increments {
@@ -72,4 +83,22 @@ fn main() {
       _ = timed_plan(drawing, Cells(margin), none, allowed)
     }
   }
+}
+
+// Two far corners of a larger grid have a dot on every cell, and the rest has none.
+fn check_tight_patches() {
+  (side, patch) = (7000, 225)
+  densities = List.filled_by(side * side, cell => {
+    (x, y) = (cell % side, cell / side)
+    Int(max(x, y) < patch or min(x, y) >= side - patch)
+  })
+
+  var drawing = Drawing.new(Picture.unmasked(side, side, densities), Settings.new(1, radius: 0.5))
+  allowed = timed_settle(edit drawing)
+  _ = timed_plan(drawing, 2, none, allowed, List.filled_by(50, index => Cells.units(index + 1)))
+}
+
+fn main() {
+  check_middle_patch()
+  check_tight_patches()
 }
