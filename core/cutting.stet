@@ -48,7 +48,8 @@ pub fn cuts(picture: Picture, dots: [Dot], places: [Point?], tooling: Tooling) -
 
   // A dot without a place has a limit of 0, so its own point only fills its slot in the sheet.
   points = List.filled_by(dots.size, index => places[index] else dots[index].point)
-  var sheet = Sheet.new(picture.width, picture.height, points, tooling.gap.units)
+  var sheet =
+    Sheet.new(picture.width, picture.height, points, tooling.gap.units, usual_radius(limits))
   pins = drill_pins(edit sheet, dots, limits, tooling.pin_drill else tooling.drills[0])
 
   turns = if tooling.pin_drill is none { pins + free_turns(dots) } else { free_turns(dots) }
@@ -96,6 +97,12 @@ fn limit_of(
   proof no_wider_than_a_grid(picture, point)
   limit = radius.units.saturating_add(margin.units)
   Cells.units(clearance(picture, all_rows, point, least: margin.units, limit: limit)) - margin
+}
+
+// Returns the radius, in hundredths, of a hole with the mean area that these limits allow.
+fn usual_radius(limits: [Cells]) -> Size {
+  if limits.is_empty() { return 0 }
+  Int(limits.sum(limit => i128(max(limit.units, 0).pow(2))) / limits.size).isqrt()
 }
 
 // Gives a hole to the first pin in each place, and returns those pins in order.

@@ -3,6 +3,7 @@
 //
 // The sheet is divided into square tiles, and a hole is listed in each one that the square around
 // it touches. So a new hole is only compared with those near it, however large some others are.
+// If there are many more tiles than places, tiles that are far apart share a list.
 
 part sheet_proof
 
@@ -17,7 +18,7 @@ pub type Sheet {
   width: Int,
   height: Int,
   tile_side: Int,
-  // The indexes of the holes in each tile, by row and then by column.
+  // The indexes of the holes in each tile, by row and then by column. Both wrap around.
   tiles: List<List<List<Int>>>,
 }
   claim @gap >= 0 and @tile_side > 0 and @radii.size == @places.size
@@ -27,7 +28,11 @@ pub type Sheet {
   claim every index: Int {
     every column: Int {
       every row: Int {
-        lists(@tiles, column, row, index) == @touches(index, column, row)
+        if lists(@tiles, column, row, index) {
+          @has_hole(index)
+        } else {
+          not @touches(index, column, row)
+        }
       }
     }
   }
@@ -55,8 +60,15 @@ pub spec fn Sheet.clears(self, index: Int, radius: Int, other: Int) -> Bool {
     or are_apart(@places[index], @places[other], radius + @gap + @radii[other])
 }
 
-// Makes a sheet without holes. Its sides are in cells.
-pub fn Sheet.new(columns: Side, rows: Side, take places: List<Point>, gap: Int) -> Sheet {
+// Makes a sheet without holes. Its sides are in cells. It's quickest if the holes that it's asked
+// for have, on average, the area of one with the usual radius.
+pub fn Sheet.new(
+  columns: Side,
+  rows: Side,
+  take places: List<Point>,
+  gap: Int,
+  usual_radius: Size,
+) -> Sheet {
   require gap >= 0
   proved require every place in places { place.column() < columns and place.row() < rows }
   claim result.gap == gap and result.places == old places
@@ -65,14 +77,17 @@ pub fn Sheet.new(columns: Side, rows: Side, take places: List<Point>, gap: Int) 
   // Its memory follows the number of places, whatever the size and shape of the grid.
   claim every row in result.tiles { result.tiles.size * row.size <= 3 * (result.places.size + 1) }
 
-  // There's about one tile for each place, unless a wide gap would have a search cover many.
-  // A thin grid is one tile across, so its length decides that, and not its area.
+  // There's about one list for each place. A thin grid is one list across, so its length decides
+  // that, and not its area.
   (width, height) = (columns * units_per_cell, rows * units_per_cell)
   count = places.size + 1
   even_side = max((width * height / count).isqrt(), max(width, height) / count) + 1
-  tile_side = max(even_side, gap)
-  proof tiles_are_few(width, height, count, tile_side)
-  tiles = List.filled(height / tile_side + 1, List.filled(width / tile_side + 1, List<Int>()))
+  proof tiles_are_few(width, height, count, even_side)
+  tiles = List.filled(height / even_side + 1, List.filled(width / even_side + 1, List<Int>()))
+
+  // Small holes get small tiles, since they may all be in one patch. But a wide gap mustn't have a
+  // search cover many.
+  tile_side = max(min(even_side, 4 * usual_radius + 1), gap)
   Sheet { gap, radii: List.filled(places.size, 0), places, width, height, tile_side, tiles }
 }
 
@@ -96,14 +111,15 @@ pub fn Sheet.drill(edit self, index: Int, radius: Int) -> Bool {
 }
 
 fn add_to_block(edit tiles: List<List<List<Int>>>, block: Block, index: Int) {
-  proved require block.left <= block.right and block.top <= block.bottom
+  proved require 0 <= block.left <= block.right and 0 <= block.top <= block.bottom
   claim adds(old tiles, tiles, index, block, block.left, block.bottom)
 
   for row in block.top..block.bottom {
     for column in block.left..block.right {
       invariant adds(old tiles, tiles, index, block, column, row)
 
-      tiles[row][column].push_unique(index)
+      edit line = tiles[row % tiles.size]
+      line[column % line.size].push_unique(index)
     }
   }
 }
@@ -121,7 +137,8 @@ pub fn Sheet.is_crowded(self, index: Int, radius: Int) -> Bool {
     for column in block.left..block.right {
       invariant @clears_before(index, radius, block, column, row)
 
-      for other in @tiles[row][column] {
+      line = @tiles[row % @tiles.size]
+      for other in line[column % line.size] {
         prove lists(@tiles, column, row, other)
         needed = i128(radius) + i128(@gap) + i128(@radii[other])
         if other != index and squared_distance(place, @places[other]) < needed * needed {
@@ -141,7 +158,7 @@ pub fn Sheet.is_crowded(self, index: Int, radius: Int) -> Bool {
 // Returns the tiles that are touched by the square which reaches this far from one of the places.
 fn Sheet.tiles_near(self, index: Int, reach: Int) -> Block {
   proved require reach >= 0 and 0 <= index < @places.size
-  claim result.left < result.right and result.top < result.bottom
+  claim 0 <= result.left < result.right and 0 <= result.top < result.bottom
   claim @is_block_near(result, index, reach)
 
   (left, right) = tiles_within(@tile_side, reach, @places[index].x.units, @width)
@@ -153,7 +170,7 @@ fn Sheet.tiles_near(self, index: Int, reach: Int) -> Block {
 // after the last.
 fn tiles_within(tile_side: Int, reach: Int, at: Int, length: Int) -> (Int, Int) {
   proved require tile_side > 0 and reach >= 0 and 0 <= at <= length
-  claim result.0 < result.1
+  claim 0 <= result.0 < result.1
   claim every tile: Int {
     is_within(tile_side, reach, at, length, tile) == (result.0 <= tile < result.1)
   }

@@ -2,7 +2,7 @@ import random
 import ./point { Cells }
 
 fn sheet_of_two(gap: Int) -> Sheet {
-  Sheet.new(10, 10, [Point { x: 2, y: 2 }, Point { x: 5, y: 6 }], gap)
+  Sheet.new(10, 10, [Point { x: 2, y: 2 }, Point { x: 5, y: 6 }], gap, usual_radius: 100)
 }
 
 test "exactly the gap is enough, and a hole that's refused keeps its size" {
@@ -37,7 +37,8 @@ test "a hole is refused just when trying every other finds one too close" (seed:
   })
 
   gap = [0, 50, rng.below(600)][rng.below(3)]
-  var sheet = Sheet.new(columns, rows, places, gap), radii = List.filled(places.size, 0)
+  var sheet = Sheet.new(columns, rows, places, gap, usual_radius: rng.between(10, 200))
+  var radii = List.filled(places.size, 0)
   for _ in 0..200 {
     index = rng.below(places.size)
     radius = radii[index] + [25, rng.between(1, 40), rng.between(1, 900)][rng.below(3)]

@@ -4,12 +4,16 @@
 part of sheet
 
 spec fn lists(tiles: [List<List<Int>>], column: Int, row: Int, index: Int) -> Bool {
-  0 <= row < tiles.size and 0 <= column < tiles[row].size and tiles[row][column].has(index)
+  if row < 0 or column < 0 or tiles.size == 0 { return false }
+  line = tiles[row % tiles.size]
+  line.size > 0 and line[column % line.size].has(index)
 }
+
+spec fn Sheet.has_hole(self, index: Int) -> Bool { 0 <= index < @radii.size and @radii[index] > 0 }
 
 // Says that there's a hole with this index, and that the square around it touches the tile.
 spec fn Sheet.touches(self, index: Int, column: Int, row: Int) -> Bool {
-  0 <= index < @radii.size and @radii[index] > 0 and @is_near(index, @radii[index], column, row)
+  @has_hole(index) and @is_near(index, @radii[index], column, row)
 }
 
 spec fn Sheet.is_near(self, index: Int, reach: Int, column: Int, row: Int) -> Bool {
@@ -36,7 +40,8 @@ spec fn Block.has_passed(self, column: Int, row: Int, x: Int, y: Int) -> Bool {
   (@top <= row < y and @left <= column < @right) or (row == y and @left <= column < x)
 }
 
-// Says that the only change is that the tiles which have been passed list this index.
+// Says that the tiles which have been passed list this index, and that adding it is the only
+// change.
 spec fn adds(
   before: [List<List<Int>>],
   after: [List<List<Int>>],
@@ -48,9 +53,12 @@ spec fn adds(
   every other: Int {
     every column: Int {
       every row: Int {
-        lists(after, column, row, other)
-          == (lists(before, column, row, other)
-            or (other == index and block.has_passed(column, row, x, y)))
+        if lists(before, column, row, other)
+            or (other == index and block.has_passed(column, row, x, y)) {
+          lists(after, column, row, other)
+        } else {
+          other == index or not lists(after, column, row, other)
+        }
       }
     }
   }
