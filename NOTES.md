@@ -1,8 +1,7 @@
 # Notes
 
 ## Open questions
-- **What should become of a pin that's between the machine's stops?** Rounding its hole would break rule 10, and leaving it there would break rule 13. So there's no plan, and the refusal names the pin. If you'd rather have its hole moved, rule 10 has to change.
-- **May the increment move into `Tooling.new`?** It's given beside the tooling, to `rounded_cutting_plan`, so that every program without one still compiles. Inside the tooling, its two refusals would be new cases of `ToolingError` and `Reason`, and a program that matches all of either's cases would need another arm.
+None.
 
 ## Rules that must always hold
 1. My dots' shares add up to exactly the total density inside the mask.
@@ -21,6 +20,7 @@
 14. Without one, every hole is exactly on its dot, and the rules of an increment make no difference to the plan.
 15. In a settled drawing, a pin is above the upper limit only if all its share is in the cell where it stands.
 16. With the default tolerance or less, if at least nine tenths of a free dot's share lies within a square of cells, the dot rests no further from its share's weighted center than that square's side. It's excused only if it has run out of patience, or that center is outside the mask.
+17. The same dots, picture and tooling get the same plan from one version to the next.
 
 ## Other rules
 - A cell belongs to the dot nearest to its middle, even across a gap in the mask. A tie goes to the leftmost dot and then the topmost, pinned or not.
@@ -40,6 +40,7 @@
 - The limits must satisfy 1 <= lower <= amount <= upper. A negative density inside the mask is refused.
 - A radius is refused if it would give any share from 1 to the largest Int a size that's infinite or 0.
 - Patience has run out as soon as its last round has been run. A dot that has run out gets more from a new picture only if its own place or cells have changed, or a neighbor's. The dots that it splits into have none either.
+- Whether an unknown field in a saved dot is refused is up to the program that reads it.
 - Saved dots get full patience, as do any that are given to `Drawing.new`.
 - The same picture, settings and starting dots, followed by the same calls, always give the same drawing.
 

@@ -52,6 +52,8 @@ Positions are exact decimals with two places, measured in cells, so the middle o
 
 **A cell is never divided.** One that's denser than `upper` gets a single large dot. For even spacing, make `amount` about ten times your largest density or more, and use a finer grid if that leaves too few dots.
 
+**Such a cell may also gather specks** from the ground around it, which are dots that hold far less than `lower`. With an `amount` of 10,000, a map of 25 cells of 100,000 on a ground of 1 gets 314 of them. To avoid that, raise `amount` or `upper` until one dot can hold the densest cell along with the ground around it, or make the ground 0. Spreading each town over enough cells to bring them well below `upper` leaves only a few.
+
 **A pin can hold a distant town, if that keeps it within `upper`.** A pin that isn't above the limit keeps its share, however far away the cells are, so a small town on blank paper may get no dot of its own. A pin that's above the limit splits, with or without patience, unless all its share is in the cell where it stands. If it's all in one other cell, a free dot appears in the middle of that.
 
 **Faint ground doesn't keep a dot from its town.** With the default `tolerance` or less, if at least nine tenths of a free dot's share lies within a square of cells, the dot rests no further from its share's weighted center than that square's side. It's excused only if it has run out of patience, or that center is outside the mask. A larger tolerance has no such limit, and a town that's less of the share may need a smaller one to draw its dot.
@@ -60,7 +62,7 @@ Positions are exact decimals with two places, measured in cells, so the middle o
 
 **A new picture stirs the dots around what has changed.** Movement spreads out from the change and usually fades within a few dots, though narrow limits can carry it much further. Patience has run out as soon as its last round has been run, and from then on only the dots whose cells changed and their neighbors get more. `Drawing.new` gives all its dots full patience, so settling saved dots again can move them anywhere that they were still restless.
 
-**To pin a dot that's already there,** set its `is_pinned` in the list that you give to `Drawing.new`, or add a pin in the very same place. The pin takes its cells, and the free dot goes in the next round. Two pins in one place both stay.
+**To pin a dot that's already there,** set its `is_pinned` in the list that you give to `Drawing.new`, or add a pin in the very same place. The pin takes its cells, and the free dot goes in the next round. Two pins in one place both stay. **If you'll cut with an increment, that will nearly always cost you the plan:** a settled dot is rarely on one of the machine's stops, and a pin between stops is never moved, so `rounded_cutting_plan` fails with `PinBetweenStops`. Round the dot's `point` to multiples of the increment as you pin it.
 
 With 100,000 dots on 12 million cells, a round takes about 0.1 seconds on one core. Rows cost more than columns, so a very thin strip is faster on its side. Most pictures settle in 30 to 100 rounds, though dot maps and thin lines often use up their patience.
 
