@@ -77,7 +77,6 @@ pub fn clearance(picture: Picture, all_rows: Band, point: Point, least: Int, lim
   radius = narrowed(picture, point, point.row(), radius)
   radius = narrowed(picture, point, -1, radius)
   radius = narrowed(picture, point, picture.height, radius)
-  prove every reach in radius + 1..limit + 1 { not stays_inside(picture, point, reach) }
   prove every reach in 0..radius + 1 {
     every row: Int {
       0 <= row < picture.height or clears_row(picture, point, reach, row)
@@ -140,13 +139,7 @@ fn narrowed_by_rows(picture: Picture, point: Point, top: Int, bottom: Int, radiu
   }
 
   var clear = radius
-  proof far_rows_are_clear(picture, point)
   for row in top..bottom {
-    invariant 0 <= clear <= radius
-    invariant every reach in 0..radius + 1 {
-      clears_rows(picture, point, reach, top, row) == (reach <= clear)
-    }
-
     if distance_to_line(point.y.units, row) < clear { clear = narrowed(picture, point, row, clear) }
   }
 

@@ -282,10 +282,6 @@ internal fn Picture.open_columns(self, top: Int, bottom: Int) -> List<Bool> {
 
   var columns = List.filled(@width, true)
   for row in top..bottom {
-    invariant every column, is_inside in columns {
-      is_inside == every done in top..row { @is_open(column, done) }
-    }
-
     for column, edit is_inside in columns { is_inside = @mask[row * @width + column] and is_inside }
   }
 

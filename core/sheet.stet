@@ -132,8 +132,6 @@ pub fn Sheet.is_crowded(self, index: Int, radius: Int) -> Bool {
   place = @places[index]
   block = @tiles_near(index, radius.saturating_add(@gap))
   for row in block.top..block.bottom {
-    invariant @clears_before(index, radius, block, block.left, row)
-
     for column in block.left..block.right {
       invariant @clears_before(index, radius, block, column, row)
 

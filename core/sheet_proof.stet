@@ -1,5 +1,5 @@
 // Why a search of the tiles near a hole finds every hole that's too close to it, and why there
-// are few tiles.
+// are few lists.
 
 part of sheet
 
@@ -118,12 +118,12 @@ spec fn common_tile(side: Int, at: Int, center: Int, radius: Int) -> Int {
   if side > 0 { min(max(at, center - radius), center + radius) / side } else { 0 }
 }
 
-// There are fewer than count whole tiles, and no more than count part tiles along each side.
 proof fn tiles_are_few(width: Int, height: Int, count: Int, side: Int) {
   require width >= 0, height >= 0, count > 0
   require side > max(width, height) / count, side * side > width * height / count
   claim (height / side + 1) * (width / side + 1) <= 3 * count
 
+  // Fewer than count whole tiles fit along each side, and fewer than count fit in the area.
   (across, down) = (width / side, height / side)
   prove across < count and down < count
   mul_monotonic(across * side, width, down * side)
