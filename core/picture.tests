@@ -25,6 +25,18 @@ test "a grid that makes no sense is refused" {
   expect Picture.unmasked(3, 2, [0, 0, 0, 0, 0, -1]) fails :negative_density(2, 1)
 }
 
+fn refusal(densities: [Int], mask: [Bool]) -> Text {
+  _ = Picture.new(2, 2, densities, mask) catch e { return "{e}" }
+  panic("the picture was accepted")
+}
+
+test "of several faults in a picture, the first is named" {
+  expect refusal([1, 2, 3], [true]) == "3 densities were given for 4 cells"
+  expect refusal([1, -2, -3, -4], [true]) == "a mask of 1 was given for 4 cells"
+  expect refusal([1, -2, -3, -4], [true, false, true, true])
+    == "the density in column 0 of row 1 is negative"
+}
+
 test "the total may be as large as an Int, and no larger" {
   expect Picture.unmasked(2, 1, [Int.max_value() - 1, 1]).total() == Int.max_value()
   expect Picture.unmasked(2, 1, [Int.max_value(), 1]) fails :total_too_large

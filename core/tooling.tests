@@ -20,6 +20,21 @@ test "tooling that makes no sense is refused, saying what's wrong" {
   expect "{ToolingError.negative_gap(-0.01)}" == "the gap must be at least 0, but it's -0.01"
 }
 
+fn refusal(drills: [Cells], pin_drill: Cells, gap: Cells) -> Text {
+  _ = Tooling.new(drills, gap, margin: -2, pin_drill: pin_drill) catch e { return "{e}" }
+  panic("the margin is negative")
+}
+
+test "of several faults in the tooling, the first is named" {
+  expect refusal([], pin_drill: 0, gap: -1) == "the list of drills is empty"
+  expect refusal([1, 0, -3], pin_drill: 0, gap: -1)
+    == "a drill's radius must be above 0, but one is 0.00"
+  expect refusal([1], pin_drill: 0, gap: -1)
+    == "the pin drill's radius must be above 0, but it's 0.00"
+  expect refusal([1], pin_drill: 1, gap: -1) == "the gap must be at least 0, but it's -1.00"
+  expect refusal([1], pin_drill: 1, gap: 0) == "the margin must be at least 0, but it's -2.00"
+}
+
 test "a dot wants the nearest drill to its rounded radius, or the smaller on a tie" {
   tooling = Tooling.new([1, 1.5, 2], gap: 0, margin: 0)
   expect tooling.wanted_at(each(0.505, 1.0, 1.25, 1.2549)) == 1

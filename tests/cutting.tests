@@ -94,6 +94,31 @@ test "the margin is kept from the corner of a cell that's left out, until the ma
   expect radii(drawing.cutting_plan(tooling(margin: 1.51))) == [2]
 }
 
+fn reasons(plan: Plan) -> List<Reason> { plan.left_out.map(dot => dot.reason) }
+
+fn slats_plan(margin: Cells) -> Plan {
+  picture = Picture.new(5, 4, List.filled(20, 1), List.filled_by(20, cell => cell % 5 % 2 == 0))
+  drawing = Drawing.new(picture, Settings.new(4, radius: 0.5), [free(0.5), free(2.5), free(4.5)])
+  drawing.cutting_plan(Tooling.new([0.25, 0.5], gap: 0, margin: margin))
+}
+
+test "the margin is kept from both sides of a slat that's one cell wide" {
+  expect radii(slats_plan(margin: 0)) == [0.5, 0.5, 0.5]
+  expect slats_plan(margin: 0).open_area.to_fixed(4) == "0.1963"
+  expect radii(slats_plan(margin: each(0.01, 0.25))) == [0.25, 0.25, 0.25]
+  expect reasons(slats_plan(margin: 0.26)) == [:at_edge, :at_edge, :at_edge]
+}
+
+test "the margin is kept from one cell that's left out of a large mask, to the hundredth" {
+  mask = List.filled_by(1600, cell => cell != 15 * 40 + 23)
+  picture = Picture.new(40, 40, List.filled(1600, 1), mask)
+  drawing = Drawing.new(picture, Settings.new(1599, radius: 2.0), [free(20, 20)])
+  expect radii(drawing.cutting_plan(tooling(margin: 3))) == [2]
+  expect radii(drawing.cutting_plan(tooling(margin: 3.01))) == [1.5]
+  expect radii(drawing.cutting_plan(tooling(margin: 4))) == [1]
+  expect reasons(drawing.cutting_plan(tooling(margin: 4.01))) == [:at_edge]
+}
+
 test "pins get the pin drill, once in each place, or there's no plan" {
   drawing = strip([pin(2), pin(2), pin(6)])
   plan = drawing.cutting_plan(tooling(gap: 0.5, pin_drill: 1.75))
@@ -150,6 +175,11 @@ test "a plan counts the holes of each radius, and gives the open area beside the
   plan = drawing.cutting_plan(tooling(gap: 0.5))
   expect counts(plan) == [(1.5, 1), (2, 2)]
   expect areas(plan) == "0.6709 beside 0.7854"
+}
+
+test "the dots' own area counts what reaches beyond the grid" {
+  drawing = Drawing.new(gray(4, 4), Settings.new(16, radius: 3.0), [free(2)])
+  expect areas(drawing.cutting_plan(tooling())) == "0.7854 beside 1.7671"
 }
 
 test "a blank picture or an empty mask gives a plan with nothing in it" {

@@ -33,3 +33,27 @@ test "any dots share out the picture, and none is lost on the way in" (seed: u32
   expect pins(drawing.dots) == pins(dots)
   if scene.mask.has(true) and not dots.is_empty() { expect drawing.dots.size == dots.size }
 }
+
+// Returns where a dot starts if it's given in the middle of 3 by 3 cells, and the mask has these.
+fn start_among(cells: [Int]) -> Point {
+  picture = Picture.new(3, 3, List.filled(9, 1), List.filled_by(9, cell => cells.has(cell)))
+  Drawing.new(picture, Settings.new(9), [Dot { point: Point.of_cell(1, 1) }]).dots[0].point
+}
+
+test "of equally near cells, a dot is brought to its own row, or else above, and to the left" {
+  expect start_among([0, 1, 2, 3, 5, 6, 7, 8]) == Point { x: 0.5, y: 1.5 }
+  expect start_among([0, 1, 2, 6, 7, 8]) == Point { x: 1.5, y: 0.5 }
+  expect start_among([0, 2, 6, 8]) == Point { x: 0.5, y: 0.5 }
+  expect start_among([5, 7]) == Point { x: 2.5, y: 1.5 }
+}
+
+test "settling says whether a round changed nothing, and counts only the rounds that it ran" {
+  var drawing = Drawing.new(Picture.unmasked(3, 1, [10, 20, 10]), Settings.new(10))
+  expect not drawing.settle(max_rounds: 0)
+  expect drawing.dots.size == 1 and drawing.rounds == 0
+  expect not drawing.settle(max_rounds: 1)
+  expect drawing.dots.map(dot => dot.share) == [10, 20, 10]
+  expect drawing.settle(max_rounds: 1)
+  expect drawing.rounds == 2
+  expect not drawing.settle(max_rounds: 0)
+}

@@ -212,3 +212,27 @@ test "from the last round of patience on, an edit moves only its own dot and the
     drawing.set_picture(scene.picture())
   }
 }
+
+fn xs(drawing: Drawing) -> List<Cells> { drawing.dots.map(dot => dot.point.x) }
+
+test "a dot without patience splits into dots that have none either" {
+  var densities: List<Int> = [1, 1, 3, 9, 6, 1, 6, 1, 1, 3, 1, 6]
+  var drawing = Drawing.new(
+    Picture.unmasked(12, 1, densities),
+    Settings.new(10, lower: 1, upper: 20, patience: 2),
+    [1, 2, 3, 5].map(column => Dot { point: Point.of_cell(column, 0) }),
+  )
+
+  for _ in 0..2 { _ = drawing.step() }
+  expect xs(drawing) == [1, 2.5, 4, 9.06] and drawing.dots[2].share == 22
+
+  densities[0] = 2
+  drawing.set_picture(Picture.unmasked(12, 1, densities))
+  expect drawing.step()[2] is :split(_)
+  expect xs(drawing) == [0.83, 2.5, 3.5, 5.5, 9.06]
+  expect drawing.step() == List.filled(5, Fate.stayed)
+
+  var fresh = Drawing.new(drawing.picture, drawing.settings, drawing.dots)
+  _ = fresh.step()
+  expect xs(fresh) == [0.83, 2.5, 3.9, 6.36, 10.33]
+}
