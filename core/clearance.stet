@@ -3,6 +3,7 @@
 import ./band { Band }
 import ./picture { Picture }
 import ./point { Point, max_side, units_per_cell }
+import ./stretch { stretch_with }
 
 // Says that a disc around the point reaches into no cell that's outside the mask or off the grid.
 pub spec fn stays_inside(picture: Picture, point: Point, radius: Int) -> Bool {
@@ -120,8 +121,8 @@ fn narrowed_by_band(picture: Picture, point: Point, band: Band, least: Int, radi
 fn squared_room(point: Point, band: Band) -> Int {
   (x, y) = (point.x.units, point.y.units)
   down = max(max(band.top * units_per_cell - y, y - band.bottom * units_per_cell), 0)
-  opening = band.opening_at(point.column()) else return down * down
-  across = min(x - opening.start * units_per_cell, opening.end * units_per_cell - x)
+  stretch = stretch_with(band.stretches, point.column()) else return down * down
+  across = min(x - stretch.start * units_per_cell, stretch.end * units_per_cell - x)
   across * across + down * down
 }
 
@@ -170,8 +171,8 @@ fn nearest_outside(picture: Picture, point: Point, row: Int) -> Int {
     picture.is_open(column, row) or offset(point.x.units, column) >= offset(point.x.units, result)
   }
 
-  span = picture.stretch_at(point.column(), row) else return point.column()
-  (left, right) = (span.start - 1, span.end)
+  stretch = picture.stretch_at(point.column(), row) else return point.column()
+  (left, right) = (stretch.start - 1, stretch.end)
   is_left = distance_to_line(point.x.units, left) <= distance_to_line(point.x.units, right)
   if is_left { left } else { right }
 }

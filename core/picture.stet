@@ -2,6 +2,7 @@
 
 import ./mass { Mass }
 import ./point { Point, max_side, middle, squared_distance }
+import ./stretch { Stretch, are_stretches_of, count_before, find_stretches, stretch_with }
 
 pub type Side = Int where 0 <= it <= max_side
 
@@ -12,8 +13,8 @@ pub type Picture {
   // Item i is the density inside the mask of the cells before cell i, counting row by row. Any
   // stretch of cells is then weighed by one subtraction.
   running: List<Int>,
-  // For each row that has cells, the columns in which a stretch of the mask starts or ends.
-  edges: List<List<Int>>,
+  // For each row that has cells, its stretches of the mask.
+  rows: List<List<Stretch>>,
   // The rows that have some of the mask, from the top down.
   open_rows: List<Int>,
 }
@@ -21,22 +22,14 @@ pub type Picture {
     and @running[0] == 0
     and @running[@width * @height] >= 0
   claim every cell in 1..@running.size { @running[cell - 1] <= @running[cell] }
-  claim @mask.size == @width * @height and @edges.size == if @width > 0 { @height } else { 0 }
+  claim @mask.size == @width * @height and @rows.size == if @width > 0 { @height } else { 0 }
   // Its memory follows the number of cells, however long a side is.
-  claim @edges.size <= @mask.size
-  claim every row, columns in @edges {
-    every column in columns { 0 <= column < @width and @mask[row * @width + column] }
-  }
-  claim every row, columns in @edges {
-    columns.size > 0 or every column in 0..@width { not @mask[row * @width + column] }
-  }
-  claim every row in @open_rows { 0 <= row < @edges.size and not @edges[row].is_empty() }
-  claim every row, columns in @edges { columns.is_empty() or @open_rows.has(row) }
+  claim @rows.size <= @mask.size
   // These follow from the mask alone, so == tells whether two pictures are the same.
-  claim every row, columns in @edges {
-    columns == find_edges(@mask[row * @width..(row + 1) * @width])
+  claim every row, stretches in @rows {
+    stretches == find_stretches(@mask[row * @width..(row + 1) * @width])
   }
-  claim @open_rows == find_open_rows(@edges)
+  claim @open_rows == find_open_rows(@rows)
 
 // The cells of one row, from column start up to but not including end.
 pub data Span { row: Int, start: Int, end: Int }
@@ -104,9 +97,9 @@ pub fn Picture.new(width: Int, height: Int, densities: [Int], mask: [Bool]) -> P
   }
 
   row_count = if width > 0 { height } else { 0 }
-  edges = List.filled_by(row_count, row => find_edges(mask[row * width..(row + 1) * width]))
-  open_rows = find_open_rows(edges)
-  Picture { width, height, mask, running, edges, open_rows }
+  rows = List.filled_by(row_count, row => find_stretches(mask[row * width..(row + 1) * width]))
+  open_rows = find_open_rows(rows)
+  Picture { width, height, mask, running, rows, open_rows }
 }
 
 // The density inside the mask, among the first count cells.
@@ -138,48 +131,16 @@ fn count_cells(width: Int, height: Int) -> Int fails PictureError {
   width * height
 }
 
-fn find_open_rows(edges: [List<Int>]) -> List<Int> {
-  claim every row in result { 0 <= row < edges.size and not edges[row].is_empty() }
-  claim every row, columns in edges { columns.is_empty() or result.has(row) }
+fn find_open_rows(rows: [List<Stretch>]) -> List<Int> {
+  claim every row in result { 0 <= row < rows.size and not rows[row].is_empty() }
+  claim every row, stretches in rows { stretches.is_empty() or result.has(row) }
 
   var open_rows = List<Int>()
-  for row, columns in edges {
-    if not columns.is_empty() { open_rows.push(row) }
+  for row, stretches in rows {
+    if not stretches.is_empty() { open_rows.push(row) }
   }
 
   open_rows
-}
-
-// Says that the columns go from left to right, and are just those in which a stretch starts or
-// ends.
-spec fn lists_ends(columns: [Int], line: [Bool]) -> Bool {
-  (every j in 0..columns.size {
-    every i in 0..j { columns[i] < columns[j] }
-  })
-    and (every column in columns { is_end(line, column) })
-    and every column in 0..line.size {
-      if is_end(line, column) { columns.has(column) }
-    }
-}
-
-spec fn is_end(line: [Bool], column: Int) -> Bool {
-  0 <= column < line.size
-    and line[column]
-    and (column == 0 or column == line.size - 1 or not line[column - 1] or not line[column + 1])
-}
-
-fn find_edges(line: [Bool]) -> List<Int> {
-  claim every column in result { 0 <= column < line.size and line[column] }
-  claim result.size > 0 or every is_inside in line { not is_inside }
-  claim lists_ends(result, line)
-
-  var edges = List<Int>()
-  for column, is_inside in line {
-    is_interior = 0 < column < line.size - 1 and line[column - 1] and line[column + 1]
-    if is_inside and not is_interior { edges.push(column) }
-  }
-
-  edges
 }
 
 // Returns the total density inside the mask.
@@ -289,54 +250,16 @@ internal fn Picture.open_columns(self, top: Int, bottom: Int) -> List<Bool> {
 }
 
 // Returns the whole stretch of the mask that has this cell, or none if the cell is outside it.
-internal fn Picture.stretch_at(self, column: Int, row: Int) -> Span? {
+internal fn Picture.stretch_at(self, column: Int, row: Int) -> Stretch? {
   claim (result is none) == not @is_open(column, row)
-  claim if result is some(span) {
-    span.start <= column < span.end
-      and not @is_open(span.start - 1, row)
-      and not @is_open(span.end, row)
-      and every inner in span.start..span.end { @is_open(inner, row) }
+  claim if result is some(stretch) {
+    stretch.start <= column < stretch.end
+      and not @is_open(stretch.start - 1, row)
+      and not @is_open(stretch.end, row)
+      and every inner in stretch.start..stretch.end { @is_open(inner, row) }
   }
 
-  if not (0 <= column < @width and 0 <= row < @height) { return none }
-  line = @mask[row * @width..(row + 1) * @width]
-  if not line[column] { return none }
-  Span {
-    row,
-    start: first_of(line, @edges[row], column),
-    end: last_of(line, @edges[row], column) + 1,
-  }
-}
-
-// Returns the first column of the stretch that has this one.
-fn first_of(line: [Bool], edges: [Int], column: Int) -> Int {
-  proved require lists_ends(edges, line) and 0 <= column < line.size and line[column]
-  claim 0 <= result <= column and (result == 0 or not line[result - 1])
-  claim every inner in result..column + 1 { line[inner] }
-
-  if column == 0 or not line[column - 1] { return column }
-  first = edges[edges.partition_point(edge => edge < column) - 1]
-  proof unbroken(line, first, column)
-  first
-}
-
-fn last_of(line: [Bool], edges: [Int], column: Int) -> Int {
-  proved require lists_ends(edges, line) and 0 <= column < line.size and line[column]
-  claim column <= result < line.size and (result == line.size - 1 or not line[result + 1])
-  claim every inner in column..result + 1 { line[inner] }
-
-  if column == line.size - 1 or not line[column + 1] { return column }
-  last = edges[edges.partition_point(edge => edge <= column)]
-  proof unbroken(line, column, last)
-  last
-}
-
-// Where no stretch starts or ends, the cells are all inside the mask or all outside it.
-proof fn unbroken(line: [Bool], left: Int, right: Int) {
-  require 0 <= left < right < line.size, every inner in left + 1..right { not is_end(line, inner) }
-  claim every inner in left + 1..right { line[inner] == line[left + 1] }
-
-  if left + 1 < right { unbroken(line, left, right - 1) }
+  stretch_with(try @rows.get(row), column)
 }
 
 internal spec fn Picture.has_empty_mask(self) -> Bool {
@@ -369,23 +292,22 @@ pub fn Picture.nearest_inside(self, point: Point) -> Point? {
   }
 
   prove every other: Point {
-    if @contains(other) { not @edges[other.row()].is_empty() }
+    if @contains(other) { not @rows[other.row()].is_empty() }
   }
 
   best
 }
 
 fn Picture.nearest_in_row(self, point: Point, row: Int) -> Point? {
-  require 0 <= row < @edges.size
-  claim if result is some(found) { @contains(found) } else { @edges[row].is_empty() }
+  require 0 <= row < @rows.size
+  claim if result is some(found) { @contains(found) } else { @rows[row].is_empty() }
 
   column = point.column()
   if column < @width and @mask[row * @width + column] { return Point.of_cell(column, row) }
 
-  edges = @edges[row]
-  next = edges.partition_point(edge => edge < column)
-  left = edges.get(next - 1).map(edge => Point.of_cell(edge, row))
-  right = edges.get(next).map(edge => Point.of_cell(edge, row))
+  next = count_before(@rows[row], column)
+  left = @rows[row].get(next - 1).map(stretch => Point.of_cell(stretch.end - 1, row))
+  right = @rows[row].get(next).map(stretch => Point.of_cell(stretch.start, row))
   nearer(point, left, right)
 }
 
