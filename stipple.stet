@@ -16,8 +16,8 @@ import ./core/tooling
 pub type Cells = point.Cells
 pub type Coordinate = point.Coordinate
 pub type Point = point.Point
+pub type Side = point.Side
 
-pub type Side = picture.Side
 pub type Picture = picture.Picture
 pub type PictureError = picture.PictureError
 

@@ -1,20 +1,20 @@
 // How far a point is from everything outside the mask. Lengths are in hundredths of a cell.
 
 import ./band { Band }
-import ./picture { Picture }
+import ./mask { Mask }
 import ./point { Point, max_side, units_per_cell }
 import ./stretch { stretch_with }
 
 // Says that a disc around the point reaches into no cell that's outside the mask or off the grid.
-pub spec fn stays_inside(picture: Picture, point: Point, radius: Int) -> Bool {
-  every row: Int { clears_row(picture, point, radius, row) }
+pub spec fn stays_inside(mask: Mask, point: Point, radius: Int) -> Bool {
+  every row: Int { clears_row(mask, point, radius, row) }
 }
 
-spec fn clears_row(picture: Picture, point: Point, radius: Int, row: Int) -> Bool {
+spec fn clears_row(mask: Mask, point: Point, radius: Int, row: Int) -> Bool {
   opaque
 
   every column: Int {
-    picture.is_open(column, row) or clears_cell(point, radius, column, row)
+    mask.is_open(column, row) or clears_cell(point, radius, column, row)
   }
 }
 
@@ -28,93 +28,92 @@ spec fn offset(at: Int, line: Int) -> Int {
   (at - min(max(at, 100 * line), 100 * line + 100)).abs()
 }
 
-pub proof fn no_wider_than_a_grid(picture: Picture, point: Point) {
+pub proof fn no_wider_than_a_grid(mask: Mask, point: Point) {
   claim every radius: Int {
-    radius < max_side * units_per_cell or not stays_inside(picture, point, radius)
+    radius < max_side * units_per_cell or not stays_inside(mask, point, radius)
   } by {
     prove radius < max_side * units_per_cell or not clears_cell(point, radius, -1, point.row())
   }
 }
 
-proof fn far_rows_are_clear(picture: Picture, point: Point) {
+proof fn far_rows_are_clear(mask: Mask, point: Point) {
   claim every row: Int {
     every radius: Int {
-      radius > offset(point.y.units, row) or clears_row(picture, point, radius, row)
+      radius > offset(point.y.units, row) or clears_row(mask, point, radius, row)
     }
   }
 }
 
 // A disc that's clear of the first row beyond each end of the grid is clear of the rest.
-proof fn outer_rows_are_clear(picture: Picture, point: Point, radius: Int, row: Int) {
-  require point.row() < picture.height
-  claim if clears_row(picture, point, radius, -1)
-      and clears_row(picture, point, radius, picture.height) {
-    0 <= row < picture.height or clears_row(picture, point, radius, row)
+proof fn outer_rows_are_clear(mask: Mask, point: Point, radius: Int, row: Int) {
+  require point.row() < mask.height
+  claim if clears_row(mask, point, radius, -1) and clears_row(mask, point, radius, mask.height) {
+    0 <= row < mask.height or clears_row(mask, point, radius, row)
   }
 
-  end = if row < 0 { -1 } else { picture.height }
-  if not (0 <= row < picture.height) and clears_row(picture, point, radius, end) {
+  end = if row < 0 { -1 } else { mask.height }
+  if not (0 <= row < mask.height) and clears_row(mask, point, radius, end) {
     prove clears_cell(point, radius, point.column(), end)
     prove radius <= offset(point.y.units, end)
-    far_rows_are_clear(picture, point)
+    far_rows_are_clear(mask, point)
   }
 }
 
-spec fn clears_rows(picture: Picture, point: Point, radius: Int, top: Int, bottom: Int) -> Bool {
-  every row in top..bottom { clears_row(picture, point, radius, row) }
+spec fn clears_rows(mask: Mask, point: Point, radius: Int, top: Int, bottom: Int) -> Bool {
+  every row in top..bottom { clears_row(mask, point, radius, row) }
 }
 
 // Returns the radius of the largest disc around the point that stays inside the mask, or limit if
 // that's less. Once it knows that the answer is below least, it returns any radius that is.
-pub fn clearance(picture: Picture, all_rows: Band, point: Point, least: Int, limit: Int) -> Int {
+pub fn clearance(mask: Mask, all_rows: Band, point: Point, least: Int, limit: Int) -> Int {
   require least >= 0, limit >= 0
-  proved require all_rows.is_all_of(picture) and point.row() < picture.height
+  proved require all_rows.is_all_of(mask) and point.row() < mask.height
   claim 0 <= result <= limit
-  claim every reach in least..limit + 1 { stays_inside(picture, point, reach) == (reach <= result) }
+  claim every reach in least..limit + 1 { stays_inside(mask, point, reach) == (reach <= result) }
 
   // The point's own row and those beyond the grid often leave the bands nothing to do.
   var radius = min(limit, max_side * units_per_cell)
-  proof no_wider_than_a_grid(picture, point)
-  radius = narrowed(picture, point, point.row(), radius)
-  radius = narrowed(picture, point, -1, radius)
-  radius = narrowed(picture, point, picture.height, radius)
+  proof no_wider_than_a_grid(mask, point)
+  radius = narrowed(mask, point, point.row(), radius)
+  radius = narrowed(mask, point, -1, radius)
+  radius = narrowed(mask, point, mask.height, radius)
   prove every reach in 0..radius + 1 {
     every row: Int {
-      0 <= row < picture.height or clears_row(picture, point, reach, row)
+      0 <= row < mask.height or clears_row(mask, point, reach, row)
     }
   } by {
-    outer_rows_are_clear(picture, point, reach, row)
+    outer_rows_are_clear(mask, point, reach, row)
   }
 
-  narrowed_by_band(picture, point, all_rows, least, radius)
+  narrowed_by_band(mask, point, all_rows, least, radius)
 }
 
 // Shrinks a disc until it's clear of a band's cells that are outside the mask, or is below least.
-fn narrowed_by_band(picture: Picture, point: Point, band: Band, least: Int, radius: Int) -> Int {
-  proved require band.is_true_to(picture) and least >= 0 and radius >= 0
+fn narrowed_by_band(mask: Mask, point: Point, band: Band, least: Int, radius: Int) -> Int {
+  proved require band.is_true_to(mask) and least >= 0 and radius >= 0
   claim 0 <= result <= radius
   claim every reach in least..radius + 1 {
-    clears_rows(picture, point, reach, band.top, band.bottom) == (reach <= result)
+    clears_rows(mask, point, reach, band.top, band.bottom) == (reach <= result)
   }
 
   if radius < least { return radius }
   if radius * radius <= squared_room(point, band) {
     prove every reach in least..radius + 1 {
-      every row in band.top..band.bottom { clears_row(picture, point, reach, row) }
+      every row in band.top..band.bottom { clears_row(mask, point, reach, row) }
     } by {
-      room_is_clear(picture, point, band, reach, row)
+      room_is_clear(mask, point, band, reach, row)
     }
 
     return radius
   }
 
   [upper, lower] =
-    band.halves else return narrowed_by_rows(picture, point, band.top, band.bottom, radius)
+    band.halves else return narrowed_by_rows(mask, point, band.top, band.bottom, radius)
 
   // The half with less room goes first, since the disc may then pass over the other.
   first = Int(squared_room(point, lower) < squared_room(point, upper))
-  halfway = narrowed_by_band(picture, point, band.halves[first], least, radius)
-  narrowed_by_band(picture, point, band.halves[1 - first], least, halfway)
+  halfway = narrowed_by_band(mask, point, band.halves[first], least, radius)
+  narrowed_by_band(mask, point, band.halves[1 - first], least, halfway)
 }
 
 // Returns the square of a distance within which all of a band's cells are inside the mask.
@@ -126,52 +125,52 @@ fn squared_room(point: Point, band: Band) -> Int {
   across * across + down * down
 }
 
-proof fn room_is_clear(picture: Picture, point: Point, band: Band, radius: Int, row: Int) {
-  require band.is_true_to(picture), band.top <= row < band.bottom
+proof fn room_is_clear(mask: Mask, point: Point, band: Band, radius: Int, row: Int) {
+  require band.is_true_to(mask), band.top <= row < band.bottom
   require radius * radius <= squared_room(point, band)
-  claim clears_row(picture, point, radius, row)
+  claim clears_row(mask, point, radius, row)
 }
 
-fn narrowed_by_rows(picture: Picture, point: Point, top: Int, bottom: Int, radius: Int) -> Int {
+fn narrowed_by_rows(mask: Mask, point: Point, top: Int, bottom: Int, radius: Int) -> Int {
   proved require radius >= 0 and top <= bottom
   claim 0 <= result <= radius
   claim every reach in 0..radius + 1 {
-    clears_rows(picture, point, reach, top, bottom) == (reach <= result)
+    clears_rows(mask, point, reach, top, bottom) == (reach <= result)
   }
 
   var clear = radius
   for row in top..bottom {
-    if distance_to_line(point.y.units, row) < clear { clear = narrowed(picture, point, row, clear) }
+    if distance_to_line(point.y.units, row) < clear { clear = narrowed(mask, point, row, clear) }
   }
 
   clear
 }
 
 // Shrinks a disc until it's clear of the cells of one row that are outside the mask.
-fn narrowed(picture: Picture, point: Point, row: Int, radius: Int) -> Int {
+fn narrowed(mask: Mask, point: Point, row: Int, radius: Int) -> Int {
   proved require radius >= 0
   claim 0 <= result <= radius
-  claim every reach in 0..radius + 1 { clears_row(picture, point, reach, row) == (reach <= result) }
+  claim every reach in 0..radius + 1 { clears_row(mask, point, reach, row) == (reach <= result) }
 
-  column = nearest_outside(picture, point, row)
+  column = nearest_outside(mask, point, row)
   across = distance_to_line(point.x.units, column)
   down = distance_to_line(point.y.units, row)
   squared = across * across + down * down
   prove every reach in 0..radius + 1 {
-    clears_row(picture, point, reach, row) == (reach * reach <= squared)
+    clears_row(mask, point, reach, row) == (reach * reach <= squared)
   }
 
   if squared < radius * radius { squared.isqrt() } else { radius }
 }
 
 // Returns the column of a row's nearest cell that's outside the mask. It may be just off the grid.
-fn nearest_outside(picture: Picture, point: Point, row: Int) -> Int {
-  claim not picture.is_open(result, row)
+fn nearest_outside(mask: Mask, point: Point, row: Int) -> Int {
+  claim not mask.is_open(result, row)
   claim every column: Int {
-    picture.is_open(column, row) or offset(point.x.units, column) >= offset(point.x.units, result)
+    mask.is_open(column, row) or offset(point.x.units, column) >= offset(point.x.units, result)
   }
 
-  stretch = picture.stretch_at(point.column(), row) else return point.column()
+  stretch = mask.stretch_at(point.column(), row) else return point.column()
   (left, right) = (stretch.start - 1, stretch.end)
   is_left = distance_to_line(point.x.units, left) <= distance_to_line(point.x.units, right)
   if is_left { left } else { right }

@@ -3,12 +3,12 @@ import ./point { Cells }
 
 const unlimited = Int.max_value()
 
-fn square_without(missing: [Int]) -> Picture {
-  Picture.new(10, 10, List.filled(100, 1), List.filled_by(100, cell => not missing.has(cell)))
+fn square_without(missing: [Int]) -> Mask {
+  Mask.new(10, 10, List.filled_by(100, cell => not missing.has(cell)))
 }
 
-fn measured(picture: Picture, point: Point, limit: Int, least: Int = 0) -> Int {
-  clearance(picture, Band.of(picture, 0, picture.height), point, least, limit)
+fn measured(mask: Mask, point: Point, limit: Int, least: Int = 0) -> Int {
+  clearance(mask, Band.of(mask, 0, mask.height), point, least, limit)
 }
 
 test "a disc stops at the nearest side of the grid, or at the limit" {
@@ -35,14 +35,14 @@ test "the clearance is what comes of trying every cell" (seed: u32) {
   longest = each(14, 70)
   (width, height) = (rng.between(1, longest), rng.between(1, longest))
   open = [0.5, 0.9, 0.98, 0.998][rng.below(4)]
-  mask = List.filled_by(width * height, _ => rng.chance(open))
-  picture = Picture.new(width, height, List.filled(mask.size, 1), mask)
+  cells = List.filled_by(width * height, _ => rng.chance(open))
+  mask = Mask.new(width, height, cells)
   for _ in 0..20 {
     step = [1, 50][rng.below(2)]
     (x, y) = (step * rng.below(100 * width / step), step * rng.below(100 * height / step))
     limit = [rng.below(400), unlimited][rng.below(2)]
     var least = [limit, x, y, 100 * width - x, 100 * height - y].sorted()[0]
-    for cell, is_inside in mask {
+    for cell, is_inside in cells {
       if is_inside { continue }
       (left, top) = (100 * (cell % width), 100 * (cell / width))
       squared = (x.clamp(left, left + 100) - x).pow(2) + (y.clamp(top, top + 100) - y).pow(2)
@@ -50,8 +50,8 @@ test "the clearance is what comes of trying every cell" (seed: u32) {
     }
 
     point = Point { x: Cells.units(x), y: Cells.units(y) }
-    expect measured(picture, point, limit) == least
-    expect measured(picture, point, limit, least) == least
-    expect measured(picture, point, limit, least + 100) < least + 100
+    expect measured(mask, point, limit) == least
+    expect measured(mask, point, limit, least) == least
+    expect measured(mask, point, limit, least + 100) < least + 100
   }
 }

@@ -6,7 +6,7 @@ import json { Json }
 import ./band { Band }
 import ./clearance { clearance, no_wider_than_a_grid, stays_inside }
 import ./dot { Dot }
-import ./picture { Picture }
+import ./mask { Mask }
 import ./point { Cells, Point }
 import ./sheet { Sheet, are_apart }
 import ./tooling { Tooling }
@@ -28,28 +28,27 @@ pub PinDoesNotFit is Shown {
 }
 
 // Returns what becomes of each dot. Its place is where its hole would go, or none off the grid.
-pub fn cuts(picture: Picture, dots: [Dot], places: [Point?], tooling: Tooling) -> List<Cut>
+pub fn cuts(mask: Mask, dots: [Dot], places: [Point?], tooling: Tooling) -> List<Cut>
     fails PinDoesNotFit {
-  proved require every dot in dots { picture.contains(dot.point) }
-  proved require are_places(picture, dots, places)
-  claim succeeds == pins_fit(picture, dots, tooling)
+  proved require every dot in dots { mask.contains(dot.point) }
+  proved require are_places(mask, dots, places)
+  claim succeeds == pins_fit(mask, dots, tooling)
   claim if succeeds { result.size == dots.size }
   claim if succeeds {
-    every index in 0..result.size { is_fair(picture, dots, places, tooling, result, index) }
+    every index in 0..result.size { is_fair(mask, dots, places, tooling, result, index) }
   }
 
   wants = dots.map(dot => tooling.wanted_by(dot))
-  all_rows = Band.of(picture, 0, picture.height)
+  all_rows = Band.of(mask, 0, mask.height)
   limits = List.filled_by(dots.size, index => {
-    limit_of(picture, all_rows, places[index], wants[index], tooling.margin)
+    limit_of(mask, all_rows, places[index], wants[index], tooling.margin)
   })
 
-  proof first_pins_decide(picture, dots, places, tooling, wants, limits)
+  proof first_pins_decide(mask, dots, places, tooling, wants, limits)
 
   // A dot without a place has a limit of 0, so its own point only fills its slot in the sheet.
   points = List.filled_by(dots.size, index => places[index] else dots[index].point)
-  var sheet =
-    Sheet.new(picture.width, picture.height, points, tooling.gap.units, usual_radius(limits))
+  var sheet = Sheet.new(mask.width, mask.height, points, tooling.gap.units, usual_radius(limits))
   pins = drill_pins(edit sheet, dots, limits, tooling.pin_drill else tooling.drills[0])
 
   turns = if tooling.pin_drill is none { pins + free_turns(dots) } else { free_turns(dots) }
@@ -60,8 +59,8 @@ pub fn cuts(picture: Picture, dots: [Dot], places: [Point?], tooling: Tooling) -
   })
 
   prove is_finished(sheet, dots, places, tooling, limits)
-  prove every index in 0..dots.size { is_fair(picture, dots, places, tooling, all, index) } by {
-    finished_is_fair(picture, dots, places, tooling, wants, limits, sheet, all, index)
+  prove every index in 0..dots.size { is_fair(mask, dots, places, tooling, all, index) } by {
+    finished_is_fair(mask, dots, places, tooling, wants, limits, sheet, all, index)
   }
 
   all
@@ -77,26 +76,20 @@ fn cut_of(dot: Dot, want: Cells?, limit: Cells, radius: Int, tooling: Tooling) -
 
 // Returns the largest radius that keeps the margin and is no more than the dot wants. It's 0 or
 // less if there's none.
-fn limit_of(
-  picture: Picture,
-  all_rows: Band,
-  place: Point?,
-  wanted: Cells?,
-  margin: Cells,
-) -> Cells {
-  proved require all_rows.is_all_of(picture)
-  proved require if place is some(point) { point.row() < picture.height }
+fn limit_of(mask: Mask, all_rows: Band, place: Point?, wanted: Cells?, margin: Cells) -> Cells {
+  proved require all_rows.is_all_of(mask)
+  proved require if place is some(point) { point.row() < mask.height }
   proved require margin >= 0 and (wanted else 0) >= 0
   claim result <= (wanted else 0)
   claim every radius in 1..(wanted else 0).units + 1 {
-    fits_mask(picture, place, radius + margin.units) == (radius <= result.units)
+    fits_mask(mask, place, radius + margin.units) == (radius <= result.units)
   }
 
   radius = wanted else return 0
   point = place else return 0
-  proof no_wider_than_a_grid(picture, point)
+  proof no_wider_than_a_grid(mask, point)
   limit = radius.units.saturating_add(margin.units)
-  Cells.units(clearance(picture, all_rows, point, least: margin.units, limit: limit)) - margin
+  Cells.units(clearance(mask, all_rows, point, least: margin.units, limit: limit)) - margin
 }
 
 // Returns the radius, in hundredths, of a hole with the mean area that these limits allow.

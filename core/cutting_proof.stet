@@ -3,28 +3,28 @@
 part of cutting
 
 // Says that the places are on the grid, and that each pin's is its own.
-pub spec fn are_places(picture: Picture, dots: [Dot], places: [Point?]) -> Bool {
+pub spec fn are_places(mask: Mask, dots: [Dot], places: [Point?]) -> Bool {
   places.size == dots.size and every index, dot in dots {
     (not dot.is_pinned or places[index] == dot.point)
       and if places[index] is some(place) {
-        place.column() < picture.width and place.row() < picture.height
+        place.column() < mask.width and place.row() < mask.height
       }
   }
 }
 
 // Says that a place is on the grid, and that a disc around it stays inside the mask.
-pub spec fn fits_mask(picture: Picture, place: Point?, radius: Int) -> Bool {
-  place is some(point) and stays_inside(picture, point, radius)
+pub spec fn fits_mask(mask: Mask, place: Point?, radius: Int) -> Bool {
+  place is some(point) and stays_inside(mask, point, radius)
 }
 
 // The radius of the hole that a pin starts with.
 pub spec fn pin_radius(tooling: Tooling) -> Int { (tooling.pin_drill else tooling.drills[0]).units }
 
 // Says that every pin's first hole keeps the margin, and the gap to the pins in other places.
-pub spec fn pins_fit(picture: Picture, dots: [Dot], tooling: Tooling) -> Bool {
+pub spec fn pins_fit(mask: Mask, dots: [Dot], tooling: Tooling) -> Bool {
   every pin in dots {
     if pin.is_pinned {
-      stays_inside(picture, pin.point, pin_radius(tooling) + tooling.margin.units)
+      stays_inside(mask, pin.point, pin_radius(tooling) + tooling.margin.units)
         and every other in dots {
           if other.is_pinned and other.point != pin.point {
             are_apart(pin.point, other.point, 2 * pin_radius(tooling) + tooling.gap.units)
@@ -42,7 +42,7 @@ pub spec fn is_first_pin(dots: [Dot], index: Int) -> Bool {
 
 // Says that a dot's hole can be cut, or that the reason why it has none is true.
 pub spec fn is_fair(
-  picture: Picture,
+  mask: Mask,
   dots: [Dot],
   places: [Point?],
   tooling: Tooling,
@@ -57,14 +57,14 @@ pub spec fn is_fair(
   match cuts[index] {
     :hole(radius, wanted) => tooling.offers(radius, dot.is_pinned)
       and radius <= wanted
-      and fits_mask(picture, places[index], radius.units + tooling.margin.units)
+      and fits_mask(mask, places[index], radius.units + tooling.margin.units)
       and keeps_gap(places, tooling, cuts, index, radius.units)
     :left_out(:too_small) => not dot.is_pinned
     :left_out(:duplicate) => dot.is_pinned and not is_first_pin(dots, index)
     :left_out(:at_edge) =>
-      not dot.is_pinned and not fits_mask(picture, places[index], smallest + tooling.margin.units)
+      not dot.is_pinned and not fits_mask(mask, places[index], smallest + tooling.margin.units)
     :left_out(:crowded) => not dot.is_pinned
-      and fits_mask(picture, places[index], smallest + tooling.margin.units)
+      and fits_mask(mask, places[index], smallest + tooling.margin.units)
       and not keeps_gap(places, tooling, cuts, index, smallest)
   }
 }
@@ -162,7 +162,7 @@ proof fn offer_stands(before: Sheet, after: Sheet, index: Int, limits: [Cells], 
 
 // Says that each dot wants a drill of the machine's, and that its limit is what the margin leaves.
 spec fn are_limits(
-  picture: Picture,
+  mask: Mask,
   dots: [Dot],
   places: [Point?],
   tooling: Tooling,
@@ -177,7 +177,7 @@ spec fn are_limits(
       (if wants[index] is none { not dot.is_pinned } else { tooling.offers(wanted, dot.is_pinned) })
         and limits[index] <= wanted
         and every radius in 1..wanted.units + 1 {
-          fits_mask(picture, places[index], radius + tooling.margin.units)
+          fits_mask(mask, places[index], radius + tooling.margin.units)
             == (radius <= limits[index].units)
         }
     }
@@ -185,18 +185,17 @@ spec fn are_limits(
 
 // A duplicate fits just when the first pin in its place does.
 proof fn first_pins_decide(
-  picture: Picture,
+  mask: Mask,
   dots: [Dot],
   places: [Point?],
   tooling: Tooling,
   wants: [Cells?],
   limits: [Cells],
 ) {
-  require are_places(picture, dots, places),
-    are_limits(picture, dots, places, tooling, wants, limits)
+  require are_places(mask, dots, places), are_limits(mask, dots, places, tooling, wants, limits)
 
   spec drill = tooling.pin_drill else tooling.drills[0]
-  claim pins_fit(picture, dots, tooling)
+  claim pins_fit(mask, dots, tooling)
     == first_pins_fit(dots, limits, drill, tooling.gap.units, dots.size)
 
   prove every index, dot in dots {
@@ -233,7 +232,7 @@ spec fn is_finished(
 }
 
 proof fn finished_is_fair(
-  picture: Picture,
+  mask: Mask,
   dots: [Dot],
   places: [Point?],
   tooling: Tooling,
@@ -243,14 +242,14 @@ proof fn finished_is_fair(
   cuts: [Cut],
   index: Int,
 ) {
-  require are_limits(picture, dots, places, tooling, wants, limits),
+  require are_limits(mask, dots, places, tooling, wants, limits),
     is_finished(sheet, dots, places, tooling, limits)
   require cuts.size == dots.size, 0 <= index < dots.size
   require every at, cut in cuts {
     cut == cut_of(dots[at], wants[at], limits[at], sheet.radii[at], tooling)
   }
 
-  claim is_fair(picture, dots, places, tooling, cuts, index)
+  claim is_fair(mask, dots, places, tooling, cuts, index)
 
   for_gap = if sheet.radii[index] > 0 { sheet.radii[index] } else { tooling.drills[0].units }
   prove every other, cut in cuts {

@@ -56,7 +56,7 @@ spec fn are_sized(settings: Settings, dots: [Dot]) -> Bool {
 // given, one dot holds whatever there is.
 spec fn carries_over(picture: Picture, given: [Dot], dots: [Dot]) -> Bool {
   if given.is_empty() { return dots.size == Int(picture.total() > 0) }
-  picture.has_empty_mask() or keeps_each(picture, given, dots)
+  picture.mask.is_empty() or keeps_each(picture, given, dots)
 }
 
 // Says that these are the given dots in order, and that only those outside the mask have moved.
@@ -195,9 +195,9 @@ pub fn Drawing.settle(edit self, max_rounds: Size = 500) -> Bool {
 // Returns the holes that this tooling can cut for the dots as they are now, settled or not. There's
 // no plan if a pin's hole doesn't fit.
 pub fn Drawing.cutting_plan(self, tooling: Tooling) -> Plan fails PinDoesNotFit {
-  claim succeeds == pins_fit(@picture, @dots, tooling)
+  claim succeeds == pins_fit(@picture.mask, @dots, tooling)
   claim if succeeds {
-    result.can_be_cut(@picture, tooling) and result.has_every_pin(@dots)
+    result.can_be_cut(@picture.mask, tooling) and result.has_every_pin(@dots)
   }
 
   claim if succeeds {
@@ -209,10 +209,10 @@ pub fn Drawing.cutting_plan(self, tooling: Tooling) -> Plan fails PinDoesNotFit 
   }
 
   claim if succeeds {
-    result.gives_true_reasons(@picture, tooling, finest_increment)
+    result.gives_true_reasons(@picture.mask, tooling, finest_increment)
   }
 
-  make_plan(@picture, @dots, tooling, finest_increment)
+  make_plan(@picture.mask, @dots, tooling, finest_increment)
 }
 
 // Returns a cutting plan for a machine that only stops at the multiples of an increment. Each free
@@ -225,10 +225,10 @@ pub fn Drawing.rounded_cutting_plan(self, tooling: Tooling, increment: Cells) ->
     fails BadIncrement | PinDoesNotFit | PinBetweenStops {
   claim succeeds
     == (increment > 0
-      and pins_fit(@picture, @dots, tooling)
+      and pins_fit(@picture.mask, @dots, tooling)
       and pins_are_on_stops(@dots, increment))
   claim if succeeds {
-    result.can_be_cut(@picture, tooling) and result.has_every_pin(@dots)
+    result.can_be_cut(@picture.mask, tooling) and result.has_every_pin(@dots)
   }
 
   claim if succeeds {
@@ -241,10 +241,10 @@ pub fn Drawing.rounded_cutting_plan(self, tooling: Tooling, increment: Cells) ->
     }
   }
 
-  claim if succeeds { result.gives_true_reasons(@picture, tooling, increment) }
+  claim if succeeds { result.gives_true_reasons(@picture.mask, tooling, increment) }
 
   if increment <= 0 { fail BadIncrement { increment } }
-  rounded = make_plan(@picture, @dots, tooling, increment)
+  rounded = make_plan(@picture.mask, @dots, tooling, increment)
 
   // This comes last so that a pin which doesn't fit is named first, as it is with no increment.
   check_pins_on_stops(@dots, increment)
@@ -273,9 +273,7 @@ spec fn is_still(start: Drawing, count: Int) -> Bool {
 fn fitted_to_mask(picture: Picture, dots: [Dot]) -> List<Dot> fails PinOutsideMask {
   claim fails == dots.any(dot => dot.is_pinned and not picture.contains(dot.point))
   claim if succeeds { pins(result) == pins(dots) }
-  claim if succeeds {
-    picture.has_empty_mask() or keeps_each(picture, dots, result)
-  }
+  claim if succeeds { picture.mask.is_empty() or keeps_each(picture, dots, result) }
 
   claim if succeeds {
     every dot in result { picture.contains(dot.point) }

@@ -7,8 +7,8 @@
 part nearest_proof
 
 import ./dot { Dot }
-import ./picture { Side, Span }
-import ./point { middle, units_per_cell }
+import ./picture { Span }
+import ./point { Side, middle, units_per_cell }
 
 // A span, and the index of the dot that's nearest to all its cells.
 pub data Run { dot: Int, span: Span }

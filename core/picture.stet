@@ -1,35 +1,23 @@
 // A grid of densities, and the mask that says which of its cells count.
 
+import ./mask { Mask }
 import ./mass { Mass }
-import ./point { Point, max_side, middle, squared_distance }
-import ./stretch { Stretch, are_stretches_of, count_before, find_stretches, stretch_with }
-
-pub type Side = Int where 0 <= it <= max_side
+import ./nearest_cell
+import ./point { Point, Side, max_side }
 
 pub type Picture {
   pub readonly width: Side,
   pub readonly height: Side,
-  mask: List<Bool>,
+  internal readonly mask: Mask,
   // Item i is the density inside the mask of the cells before cell i, counting row by row. Any
   // stretch of cells is then weighed by one subtraction.
   running: List<Int>,
-  // For each row that has cells, its stretches of the mask.
-  rows: List<List<Stretch>>,
-  // The rows that have some of the mask, from the top down.
-  open_rows: List<Int>,
 }
   claim @running.size == @width * @height + 1
     and @running[0] == 0
     and @running[@width * @height] >= 0
   claim every cell in 1..@running.size { @running[cell - 1] <= @running[cell] }
-  claim @mask.size == @width * @height and @rows.size == if @width > 0 { @height } else { 0 }
-  // Its memory follows the number of cells, however long a side is.
-  claim @rows.size <= @mask.size
-  // These follow from the mask alone, so == tells whether two pictures are the same.
-  claim every row, stretches in @rows {
-    stretches == find_stretches(@mask[row * @width..(row + 1) * @width])
-  }
-  claim @open_rows == find_open_rows(@rows)
+  claim @mask.width == @width and @mask.width * @mask.height == @width * @height
 
 // The cells of one row, from column start up to but not including end.
 pub data Span { row: Int, start: Int, end: Int }
@@ -96,10 +84,7 @@ pub fn Picture.new(width: Int, height: Int, densities: [Int], mask: [Bool]) -> P
     running[cell + 1] = running[cell].checked_add(density) else fail :total_too_large
   }
 
-  row_count = if width > 0 { height } else { 0 }
-  rows = List.filled_by(row_count, row => find_stretches(mask[row * width..(row + 1) * width]))
-  open_rows = find_open_rows(rows)
-  Picture { width, height, mask, running, rows, open_rows }
+  Picture { width, height, mask: Mask.new(width, height, mask), running }
 }
 
 // The density inside the mask, among the first count cells.
@@ -131,22 +116,8 @@ fn count_cells(width: Int, height: Int) -> Int fails PictureError {
   width * height
 }
 
-fn find_open_rows(rows: [List<Stretch>]) -> List<Int> {
-  claim every row in result { 0 <= row < rows.size and not rows[row].is_empty() }
-  claim every row, stretches in rows { stretches.is_empty() or result.has(row) }
-
-  var open_rows = List<Int>()
-  for row, stretches in rows {
-    if not stretches.is_empty() { open_rows.push(row) }
-  }
-
-  open_rows
-}
-
 // Returns the total density inside the mask.
 pub fn Picture.total(self) -> Int { @running[@width * @height] }
-
-internal fn Picture.cells_in_mask(self) -> Int { @mask.count(is_inside => is_inside) }
 
 internal spec fn Picture.weight_before(self, cell: Int) -> Int { @running.get(cell) else 0 }
 
@@ -169,12 +140,7 @@ internal proof fn Picture.equal_if_same(self, other: Picture) {
   claim @is_same_as(other) == (self == other)
 
   if @is_same_as(other) {
-    prove every cell in 0..@mask.size { @mask[cell] == other.mask[cell] } by {
-      point = Point.of_cell(cell % @width, cell / @width)
-      prove @contains(point) == @mask[cell] and other.contains(point) == other.mask[cell]
-    }
-
-    prove @mask == other.mask
+    @mask.equal_if_same(other.mask)
     prove every cell in 0..@running.size { @running[cell] == other.running[cell] }
     prove @running == other.running
   }
@@ -204,7 +170,7 @@ internal fn Picture.matches_along(self, other: Picture, span: Span) -> Bool {
   span.row < other.height and span.end <= other.width and every column in span.start..span.end {
     cell = Span { row: span.row, start: column, end: column + 1 }
     @weight(cell) == other.weight(cell)
-      and @mask[span.row * @width + column] == other.mask[span.row * other.width + column]
+      and @mask.has_cell(column, span.row) == other.mask.has_cell(column, span.row)
   }
 }
 
@@ -225,101 +191,14 @@ internal fn Picture.mass(self, span: Span) -> Mass {
 }
 
 // Says whether the point is in a cell of the mask.
-pub fn Picture.contains(self, point: Point) -> Bool {
-  point.column() < @width and point.row() < @height and @mask[point.row() * @width + point.column()]
-}
-
-// Says whether a cell, which may be off the grid, is in the mask.
-internal spec fn Picture.is_open(self, column: Int, row: Int) -> Bool {
-  0 <= column < @width and 0 <= row < @height and @mask[row * @width + column]
-}
-
-// Marks the columns that are inside the mask in every row from top up to but not including bottom.
-internal fn Picture.open_columns(self, top: Int, bottom: Int) -> List<Bool> {
-  proved require 0 <= top <= bottom <= @height
-  claim every column, is_inside in result {
-    is_inside == every row in top..bottom { @is_open(column, row) }
-  }
-
-  var columns = List.filled(@width, true)
-  for row in top..bottom {
-    for column, edit is_inside in columns { is_inside = @mask[row * @width + column] and is_inside }
-  }
-
-  columns
-}
-
-// Returns the whole stretch of the mask that has this cell, or none if the cell is outside it.
-internal fn Picture.stretch_at(self, column: Int, row: Int) -> Stretch? {
-  claim (result is none) == not @is_open(column, row)
-  claim if result is some(stretch) {
-    stretch.start <= column < stretch.end
-      and not @is_open(stretch.start - 1, row)
-      and not @is_open(stretch.end, row)
-      and every inner in stretch.start..stretch.end { @is_open(inner, row) }
-  }
-
-  stretch_with(try @rows.get(row), column)
-}
-
-internal spec fn Picture.has_empty_mask(self) -> Bool {
-  every point: Point { not @contains(point) }
-}
+pub fn Picture.contains(self, point: Point) -> Bool { @mask.contains(point) }
 
 // Returns the point itself if it's inside the mask, and otherwise the middle of the mask's nearest
 // cell. Returns none if the mask is empty.
 pub fn Picture.nearest_inside(self, point: Point) -> Point? {
   claim if result is some(found) { @contains(found) }
   claim if @contains(point) { result == point }
-  claim if result is none { @has_empty_mask() }
+  claim if result is none { @mask.is_empty() }
 
-  if @contains(point) { return point }
-
-  var best: Point? = none
-  below = @open_rows.partition_point(row => row <= point.row())
-  for at, row in reverse @open_rows[..below] {
-    invariant best is not none or at == below
-
-    if @is_out_of_reach(row, point, best) { break }
-    best = nearer(point, best, @nearest_in_row(point, row))
-  }
-
-  for at, row in @open_rows[below..] {
-    invariant best is not none or below + at == 0
-
-    if @is_out_of_reach(row, point, best) { break }
-    best = nearer(point, best, @nearest_in_row(point, row))
-  }
-
-  prove every other: Point {
-    if @contains(other) { not @rows[other.row()].is_empty() }
-  }
-
-  best
-}
-
-fn Picture.nearest_in_row(self, point: Point, row: Int) -> Point? {
-  require 0 <= row < @rows.size
-  claim if result is some(found) { @contains(found) } else { @rows[row].is_empty() }
-
-  column = point.column()
-  if column < @width and @mask[row * @width + column] { return Point.of_cell(column, row) }
-
-  next = count_before(@rows[row], column)
-  left = @rows[row].get(next - 1).map(stretch => Point.of_cell(stretch.end - 1, row))
-  right = @rows[row].get(next).map(stretch => Point.of_cell(stretch.start, row))
-  nearer(point, left, right)
-}
-
-// Says that no cell of the row can be nearer than the best so far.
-fn Picture.is_out_of_reach(self, row: Int, point: Point, best: Point?) -> Bool {
-  across = max(point.x.units - middle(@width - 1), 0)
-  down = middle(row) - point.y.units
-  best is some(found) and squared_distance(point, found) <= across * across + down * down
-}
-
-fn nearer(point: Point, first: Point?, second: Point?) -> Point? {
-  a = first else return second
-  b = second else return first
-  if squared_distance(point, b) < squared_distance(point, a) { b } else { a }
+  nearest_cell.nearest_inside(@mask, point)
 }

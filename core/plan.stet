@@ -8,7 +8,7 @@ import ./cutting {
   is_first_pin, pins_fit,
 }
 import ./dot { Dot }
-import ./picture { Picture }
+import ./mask { Mask }
 import ./point { Cells, Point }
 import ./sheet { are_apart }
 import ./stops { Increment, hole_place }
@@ -42,11 +42,11 @@ pub data Plan {
 pub Plan is Json
 
 // Says that each hole is of a drill that the machine has for it, and keeps the margin and the gap.
-internal spec fn Plan.can_be_cut(self, picture: Picture, tooling: Tooling) -> Bool {
+internal spec fn Plan.can_be_cut(self, mask: Mask, tooling: Tooling) -> Bool {
   every at, hole in @holes {
     tooling.offers(hole.radius, hole.is_pinned)
       and hole.radius <= hole.wanted
-      and stays_inside(picture, hole.point, hole.radius.units + tooling.margin.units)
+      and stays_inside(mask, hole.point, hole.radius.units + tooling.margin.units)
       and every other in @holes[..at] {
         are_apart(
           hole.point,
@@ -67,12 +67,12 @@ internal spec fn Plan.has_every_pin(self, dots: [Dot]) -> Bool {
 
 internal spec fn Plan.has_holes_in_place(
   self,
-  picture: Picture,
+  mask: Mask,
   dots: [Dot],
   increment: Increment,
 ) -> Bool {
   every hole in @holes {
-    dots.get(hole.index) is some(dot) and hole.point == hole_place(picture, dot, increment)
+    dots.get(hole.index) is some(dot) and hole.point == hole_place(mask, dot, increment)
   }
 }
 
@@ -109,14 +109,14 @@ internal spec fn Plan.total(self) -> Int {
 // hole would go.
 internal spec fn Plan.gives_true_reasons(
   self,
-  picture: Picture,
+  mask: Mask,
   tooling: Tooling,
   increment: Increment,
 ) -> Bool {
   smallest = tooling.drills[0].units
   every dot in @left_out {
-    place = hole_place(picture, Dot { point: dot.point }, increment)
-    keeps_margin = fits_mask(picture, place, smallest + tooling.margin.units)
+    place = hole_place(mask, Dot { point: dot.point }, increment)
+    keeps_margin = fits_mask(mask, place, smallest + tooling.margin.units)
     (if dot.reason is :at_edge { not keeps_margin })
       and if dot.reason is :crowded {
         keeps_margin and any hole in @holes {
@@ -126,23 +126,23 @@ internal spec fn Plan.gives_true_reasons(
   }
 }
 
-pub fn make_plan(picture: Picture, dots: [Dot], tooling: Tooling, increment: Increment) -> Plan
+pub fn make_plan(mask: Mask, dots: [Dot], tooling: Tooling, increment: Increment) -> Plan
     fails PinDoesNotFit {
-  proved require every dot in dots { picture.contains(dot.point) }
-  claim succeeds == pins_fit(picture, dots, tooling)
+  proved require every dot in dots { mask.contains(dot.point) }
+  claim succeeds == pins_fit(mask, dots, tooling)
   claim if succeeds {
-    result.can_be_cut(picture, tooling) and result.has_every_pin(dots)
+    result.can_be_cut(mask, tooling) and result.has_every_pin(dots)
   }
 
   claim if succeeds {
     result.lists_each_once(dots) and result.total() == dots.sum(dot => dot.share)
   }
 
-  claim if succeeds { result.has_holes_in_place(picture, dots, increment) }
-  claim if succeeds { result.gives_true_reasons(picture, tooling, increment) }
+  claim if succeeds { result.has_holes_in_place(mask, dots, increment) }
+  claim if succeeds { result.gives_true_reasons(mask, tooling, increment) }
 
-  places = dots.map(dot => hole_place(picture, dot, increment))
-  all = cuts(picture, dots, places, tooling)
+  places = dots.map(dot => hole_place(mask, dot, increment))
+  all = cuts(mask, dots, places, tooling)
   (holes, left_out) = listed(dots, places, all)
   prove every index, dot in dots {
     if dot.is_pinned {
@@ -153,7 +153,7 @@ pub fn make_plan(picture: Picture, dots: [Dot], tooling: Tooling, increment: Inc
   }
 
   drills = count_drills(holes)
-  cell_count = picture.cells_in_mask()
+  cell_count = mask.area()
   open_area = coverage(holes.map(hole => F64(hole.radius)), cell_count)
   dot_area = coverage(dots.map(dot => dot.radius), cell_count)
   Plan { holes, left_out, drills, open_area, dot_area }

@@ -5,6 +5,8 @@ import json { Json }
 // The most cells on one side of a grid. The square of any distance then fits in an Int.
 pub const max_side = 10_000_000
 
+pub type Side = Int where 0 <= it <= max_side
+
 pub const units_per_cell = 100
 
 pub type Cells = Decimal(2)

@@ -7,8 +7,7 @@
 
 part sheet_proof
 
-import ./picture { Side }
-import ./point { Point, squared_distance, units_per_cell }
+import ./point { Point, Side, squared_distance, units_per_cell }
 
 pub type Sheet {
   pub readonly gap: Int,

@@ -1,7 +1,7 @@
 // Where a machine's table can stop: at the whole multiples of its increment, counted from (0, 0).
 
 import ./dot { Dot }
-import ./picture { Picture }
+import ./mask { Mask }
 import ./point { Cells, Coordinate, Point }
 
 pub type Increment = Cells where it > 0
@@ -52,22 +52,22 @@ pub fn check_pins_on_stops(dots: [Dot], increment: Increment) fails PinBetweenSt
 }
 
 // Returns where a dot's hole would go, or none if that's off the grid. A pin's hole never moves.
-pub fn hole_place(picture: Picture, dot: Dot, increment: Increment) -> Point? {
+pub fn hole_place(mask: Mask, dot: Dot, increment: Increment) -> Point? {
   claim if dot.is_pinned {
     result == dot.point
   } else {
     every place: Point {
       (result == place)
         == (is_nearest_stop(place, dot.point, increment)
-          and place.column() < picture.width
-          and place.row() < picture.height)
+          and place.column() < mask.width
+          and place.row() < mask.height)
     }
   }
 
   if dot.is_pinned { return dot.point }
 
   (x, y) = (nearest_stop(dot.point.x, increment), nearest_stop(dot.point.y, increment))
-  if x >= Cells(picture.width) or y >= Cells(picture.height) { return none }
+  if x >= Cells(mask.width) or y >= Cells(mask.height) { return none }
   Point { x, y }
 }
 

@@ -1,6 +1,6 @@
 fn place_of(x: Cells, y: Cells, increment: Cells, is_pinned: Bool = false) -> Point? {
-  picture = Picture.unmasked(12, 10, List.filled(120, 1))
-  hole_place(picture, Dot { point: Point { x, y }, is_pinned }, increment)
+  mask = Mask.new(12, 10, List.filled(120, true))
+  hole_place(mask, Dot { point: Point { x, y }, is_pinned }, increment)
 }
 
 test "a coordinate goes to the nearest multiple, and to the larger from exactly halfway" {
