@@ -1,5 +1,7 @@
 // A grid of densities, and the mask that says which of its cells count.
 
+part weighing, picture_proof
+
 import ./mask { Mask }
 import ./mass { Mass }
 import ./nearest_cell
@@ -10,7 +12,7 @@ pub type Picture {
   pub readonly height: Side,
   internal readonly mask: Mask,
   // Item i is the density inside the mask of the cells before cell i, counting row by row. Any
-  // stretch of cells is then weighed by one subtraction.
+  // span is then weighed by one subtraction.
   running: List<Int>,
 }
   claim @running.size == @width * @height + 1
@@ -87,12 +89,6 @@ pub fn Picture.new(width: Int, height: Int, densities: [Int], mask: [Bool]) -> P
   Picture { width, height, mask: Mask.new(width, height, mask), running }
 }
 
-// The density inside the mask, among the first count cells.
-spec fn masked_total(densities: [Int], mask: [Bool], count: Int) -> Int {
-  range_list(0, count)
-    .sum(cell => if mask.get(cell) == true { densities.get(cell) else 0 } else { 0 })
-}
-
 // Makes a picture whose mask is the whole grid.
 pub fn Picture.unmasked(width: Int, height: Int, densities: [Int]) -> Picture fails PictureError {
   claim if succeeds { result.total() == densities.sum() }
@@ -118,77 +114,6 @@ fn count_cells(width: Int, height: Int) -> Int fails PictureError {
 
 // Returns the total density inside the mask.
 pub fn Picture.total(self) -> Int { @running[@width * @height] }
-
-internal spec fn Picture.weight_before(self, cell: Int) -> Int { @running.get(cell) else 0 }
-
-// A cell's density, which is 0 outside the mask.
-internal spec fn Picture.density(self, cell: Int) -> Int {
-  claim result >= 0
-
-  if 0 <= cell < @width * @height { @weight_before(cell + 1) - @weight_before(cell) } else { 0 }
-}
-
-// Says that two pictures have the same width, height and mask, and the same densities inside it.
-internal spec fn Picture.is_same_as(self, other: Picture) -> Bool {
-  @width == other.width
-    and @height == other.height
-    and (every point: Point { @contains(point) == other.contains(point) })
-    and every cell in 0..@width * @height { @density(cell) == other.density(cell) }
-}
-
-internal proof fn Picture.equal_if_same(self, other: Picture) {
-  claim @is_same_as(other) == (self == other)
-
-  if @is_same_as(other) {
-    @mask.equal_if_same(other.mask)
-    prove every cell in 0..@running.size { @running[cell] == other.running[cell] }
-    prove @running == other.running
-  }
-}
-
-internal fn Picture.weight(self, span: Span) -> Int {
-  @running[span.row * @width + span.end] - @running[span.row * @width + span.start]
-}
-
-// Drops the cells without density from both ends of a span. Returns none if that's all of them.
-internal fn Picture.trimmed(self, span: Span) -> Span? {
-  if @weight(span) == 0 { return none }
-
-  running = @running_along(span)
-  start = span.start + running.partition_point(sum => sum == running[0]) - 1
-  end = span.start + running.partition_point(sum => sum < running[running.size - 1])
-  Span { row: span.row, start, end }
-}
-
-// Returns the running total before each cell of the span, and after the last.
-fn Picture.running_along(self, span: Span) -> [Int] {
-  @running[span.row * @width + span.start..span.row * @width + span.end + 1]
-}
-
-// Says whether the other picture has these cells too, with the same densities and the same mask.
-internal fn Picture.matches_along(self, other: Picture, span: Span) -> Bool {
-  span.row < other.height and span.end <= other.width and every column in span.start..span.end {
-    cell = Span { row: span.row, start: column, end: column + 1 }
-    @weight(cell) == other.weight(cell)
-      and @mask.has_cell(column, span.row) == other.mask.has_cell(column, span.row)
-  }
-}
-
-internal fn Picture.mass(self, span: Span) -> Mass {
-  weight = @weight(span)
-  if weight == 0 { return Mass {} }
-
-  running = @running_along(span)
-  var columns = i128(0), squares = 0.0, inked = 0
-  for at in 1..running.size {
-    density = running[at] - running[at - 1]
-    columns += i128(density) * i128(span.start + at - 1)
-    squares += F64(density) * F64(density)
-    inked += Int(density > 0)
-  }
-
-  Mass { weight, columns, rows: i128(weight) * i128(span.row), squares, inked }
-}
 
 // Says whether the point is in a cell of the mask.
 pub fn Picture.contains(self, point: Point) -> Bool { @mask.contains(point) }
