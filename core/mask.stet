@@ -75,7 +75,7 @@ pub fn Mask.stretch_at(self, column: Int, row: Int) -> Stretch? {
       and every inner in stretch.start..stretch.end { @is_open(inner, row) }
   }
 
-  stretch_with(try @rows.get(row), column)
+  if @has_cell(column, row) { stretch_with(@rows[row], column) } else { none }
 }
 
 // Returns the columns that are inside the mask in every row from top up to but not including
@@ -88,16 +88,24 @@ pub fn Mask.common_stretches(self, top: Int, bottom: Int) -> List<Stretch> {
     }
   }
 
-  if top == bottom { return [] }
+  if top == bottom { [] } else { find_stretches(@common_columns(top, bottom)) }
+}
 
-  // Going by the cells takes the same time for any mask, even one with thousands of specks in a
-  // row.
-  var line = List.filled(@width, true)
-  for row in top..bottom {
-    for column, edit is_inside in line { is_inside = @cells[row * @width + column] and is_inside }
+// Going by the cells takes the same time for any mask, even one with thousands of specks in a row.
+fn Mask.common_columns(self, top: Int, bottom: Int) -> List<Bool> {
+  proved require 0 <= top <= bottom <= @height
+  claim result.size == @width and every column, is_inside in result {
+    is_inside == every row in top..bottom { @is_open(column, row) }
   }
 
-  find_stretches(line)
+  var columns = List.filled(@width, true)
+  for row in top..bottom {
+    for column, edit is_inside in columns {
+      is_inside = @cells[row * @width + column] and is_inside
+    }
+  }
+
+  columns
 }
 
 pub proof fn Mask.equal_if_same(self, other: Mask) {

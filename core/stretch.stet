@@ -1,7 +1,10 @@
 // The stretches of a line of cells that are inside the mask.
 
-// Some columns, from start up to but not including end.
-pub data Stretch { start: Int, end: Int }
+import ./point { max_side }
+
+// Some columns, from start up to but not including end. A speckled mask has millions of stretches,
+// and any column fits in half an Int.
+pub data Stretch { start: i32, end: i32 }
 
 // Says that these are all the line's stretches, from left to right, and that each is whole.
 pub spec fn are_stretches_of(stretches: [Stretch], line: [Bool]) -> Bool {
@@ -28,6 +31,7 @@ spec fn is_stretch_of(stretch: Stretch, line: [Bool]) -> Bool {
 }
 
 pub fn find_stretches(line: [Bool]) -> List<Stretch> {
+  proved require line.size <= max_side
   claim are_stretches_of(result, line)
 
   var stretches = List<Stretch>(), column = 0
@@ -39,7 +43,7 @@ pub fn find_stretches(line: [Bool]) -> List<Stretch> {
     column += 1
     if not line[start] { continue }
     while column < line.size and line[column] { column += 1 }
-    stretches.push(Stretch { start, end: column })
+    stretches.push(Stretch { start: i32(start), end: i32(column) })
   }
 
   stretches
