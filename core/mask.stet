@@ -5,7 +5,6 @@ import ./stretch { Stretch, find_stretches, stretch_with }
 
 pub type Mask {
   pub readonly width: Side,
-  // The number of rows that have cells, so it's 0 for a grid without columns.
   pub readonly height: Side,
   cells: List<Bool>,
   // Each row's stretches.
@@ -15,21 +14,27 @@ pub type Mask {
 }
   claim @cells.size == @width * @height and @rows.size == @height
   // Its memory and its work follow the number of cells, however long a side of the grid is.
-  claim @rows.size <= @cells.size
+  claim max(@width, @height) <= @cells.size
   // These follow from the cells alone, so == tells whether two masks are the same.
   claim every row, stretches in @rows {
     stretches == find_stretches(@cells[row * @width..(row + 1) * @width])
   }
   claim @open_rows == find_open_rows(@rows)
 
-// The cells go row by row, and are true inside the mask.
-pub fn Mask.new(width: Side, grid_height: Side, cells: [Bool]) -> Mask {
-  proved require cells.size == width * grid_height
+// The cells go row by row, and are true inside the mask. A grid without cells may still have one
+// very long side. Its mask is 0 by 0, so that nothing is spent on that side.
+pub fn Mask.new(grid_width: Side, grid_height: Side, cells: [Bool]) -> Mask {
+  proved require cells.size == grid_width * grid_height
+  claim result.is_for_grid(grid_width, grid_height)
 
-  height = if width > 0 { grid_height } else { 0 }
+  (width, height) = if cells.is_empty() { (0, 0) } else { (grid_width, grid_height) }
   rows = List.filled_by(height, row => find_stretches(cells[row * width..(row + 1) * width]))
   open_rows = find_open_rows(rows)
   Mask { width, height, cells, rows, open_rows }
+}
+
+pub spec fn Mask.is_for_grid(self, width: Int, height: Int) -> Bool {
+  (@width, @height) == if width > 0 and height > 0 { (width, height) } else { (0, 0) }
 }
 
 fn find_open_rows(rows: [List<Stretch>]) -> List<Int> {
@@ -88,7 +93,7 @@ pub fn Mask.common_stretches(self, top: Int, bottom: Int) -> List<Stretch> {
     }
   }
 
-  if top == bottom { [] } else { find_stretches(@common_columns(top, bottom)) }
+  find_stretches(@common_columns(top, bottom))
 }
 
 // Going by the cells takes the same time for any mask, even one with thousands of specks in a row.

@@ -19,7 +19,7 @@ pub type Picture {
     and @running[0] == 0
     and @running[@width * @height] >= 0
   claim every cell in 1..@running.size { @running[cell - 1] <= @running[cell] }
-  claim @mask.width == @width and @mask.width * @mask.height == @width * @height
+  claim @mask.is_for_grid(@width, @height)
 
 // The cells of one row, from column start up to but not including end.
 pub data Span { row: Int, start: Int, end: Int }
