@@ -1,5 +1,5 @@
 import random
-import /tests/plain
+import /tests/helpers/plain
 import ./point { Cells, Point, max_side }
 
 fn free(points: [Point]) -> List<Dot> { points.map(point => Dot { point }) }
@@ -13,10 +13,6 @@ fn owners(width: Int, height: Int, dots: [Dot]) -> List<Int> {
   }
 
   found
-}
-
-fn plain_owners(width: Int, height: Int, dots: [Dot]) -> List<Int> {
-  List.filled_by(width * height, cell => plain.nearest_dot(dots, cell % width, cell / width))
 }
 
 test "a tie goes to the leftmost dot, then the topmost, then the first" {
@@ -49,9 +45,9 @@ test "every cell goes to its nearest dot" (seed: u32) {
     })
 
     dots = points.map(point => Dot { point, is_pinned: rng.chance(0.3) })
-    expect owners(width, height, dots) == plain_owners(width, height, dots)
+    expect owners(width, height, dots) == plain.owners(width, height, dots)
     turned = dots.map(dot => Dot { ..dot, point: Point { x: dot.point.y, y: dot.point.x } })
-    expect owners(height, width, turned) == plain_owners(height, width, turned)
+    expect owners(height, width, turned) == plain.owners(height, width, turned)
   }
 }
 
@@ -70,7 +66,7 @@ test "every cell goes to its nearest dot among tight clusters" (seed: u32) {
   }
 
   dots = points.map(point => Dot { point, is_pinned: rng.chance(0.3) })
-  expect owners(width, height, dots) == plain_owners(width, height, dots)
+  expect owners(width, height, dots) == plain.owners(width, height, dots)
 }
 
 test "distances are exact across the widest grid" {

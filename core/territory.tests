@@ -1,5 +1,5 @@
 import random
-import /tests/plain
+import /tests/helpers/plain
 import ./dot { Dot }
 import ./nearest
 import ./point { Cells, Point }
@@ -14,16 +14,8 @@ test "dots are neighbors when their cells share an edge" (seed: u32) {
     },
   })
 
-  var expected = List.filled(dots.size, Set<Int>())
-  for row in 0..height {
-    for column in 0..width {
-      owner = plain.nearest_dot(dots, column, row)
-      for (x, y) in [(column - 1, row), (column + 1, row), (column, row - 1), (column, row + 1)] {
-        other = plain.nearest_dot(dots, x, y)
-        if 0 <= x < width and 0 <= y < height and other != owner { expected[owner].add(other) }
-      }
-    }
-  }
+  owners = plain.owners(width, height, dots)
+  expected = List.filled_by(dots.size, dot => plain.neighbors(width, owners, dot))
 
   picture = Picture.unmasked(width, height, List.filled(width * height, 1))
   territories = survey(picture, nearest.assign(width, height, dots), dots.map(_ => true))

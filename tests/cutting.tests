@@ -4,7 +4,7 @@ import json
 import stipple {
   Cells, Dot, Drawing, LeftOut, Picture, PinDoesNotFit, Plan, Point, Reason, Settings, Tooling,
 }
-import ./scene { Scene }
+import ./helpers/scene { Scene }
 
 pub fn tooling(gap: Cells = 0, margin: Cells = 0, pin_drill: Cells? = none) -> Tooling {
   Tooling.new([1, 1.5, 2], gap, margin, pin_drill)

@@ -7,7 +7,7 @@ import random { Rng }
 import stipple {
   Cells, Dot, Drawing, PinBetweenStops, PinDoesNotFit, Plan, Point, Reason, Settings, Tooling,
 }
-import ./scene { Scene, random_settings }
+import ./helpers/scene { Scene, random_settings }
 
 data Order { drills: List<Int>, gap: Int, margin: Int, pin_drill: Int?, increment: Int? = none }
 

@@ -2,7 +2,7 @@
 
 import random { Rng }
 import stipple { Drawing, Picture, Settings }
-import ./scene { Scene, random_settings }
+import ./helpers/scene { Scene, random_settings }
 
 fn row() -> Picture { Picture.unmasked(4, 1, [9, 5, 1, 5]) }
 

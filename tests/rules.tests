@@ -2,8 +2,7 @@
 
 import random
 import stipple { Dot, Drawing, Fate, PinOutsideMask, Point, Settings }
-import ./plain
-import ./scene { Scene, pins, random_settings }
+import ./helpers/scene { Scene, exact_center, pins, random_settings }
 
 // Returns where the dots should be after these fates, having checked that each fate was allowed.
 fn replay(before: Drawing, fates: [Fate]) -> List<Point> {
@@ -61,13 +60,11 @@ test "every round keeps the rules, before and after the picture changes" (seed: 
 
 // Expects that a dot is above the limit only if its share is one cell, which a pin has to be in.
 fn expect_unburdened(scene: Scene, drawing: Drawing) {
-  for cell, density in scene.densities {
-    if not scene.mask[cell] or density == 0 { continue }
-    (column, row) = (cell % scene.width, cell / scene.width)
-    owner = drawing.dots[plain.nearest_dot(drawing.dots, column, row)]
-    if owner.share <= drawing.settings.upper { continue }
-    expect owner.share == density
-    expect not owner.is_pinned or (owner.point.column(), owner.point.row()) == (column, row)
+  for index, cells in scene.cells_by_dot(drawing.dots) {
+    Dot { point, share, is_pinned, .. } = drawing.dots[index]
+    if share <= drawing.settings.upper { continue }
+    expect cells.map(cell => cell.density) == [share]
+    expect not is_pinned or (point.column(), point.row()) == (cells[0].column, cells[0].row)
   }
 }
 
@@ -103,19 +100,12 @@ test "with no tolerance, free dots come to rest at the centers of their shares" 
   var drawing = Drawing.new(scene.picture(), settings, scene.random_dots(edit rng))
   expect drawing.settle()
 
-  var moments = List.filled(drawing.dots.size, (0.0, 0.0))
-  for cell, density in scene.densities {
-    if not scene.mask[cell] or density == 0 { continue }
-    (column, row) = (cell % scene.width, cell / scene.width)
-    edit moment = moments[plain.nearest_dot(drawing.dots, column, row)]
-    moment.0 += F64(density) * F64(100 * column + 50)
-    moment.1 += F64(density) * F64(100 * row + 50)
-  }
-
   // Positions are rounded to hundredths of a cell, and a center outside the mask can't be reached.
-  for index, dot in drawing.dots {
+  for index, cells in scene.cells_by_dot(drawing.dots) {
+    dot = drawing.dots[index]
     if dot.is_pinned or scene.mask.has(false) { continue }
-    expect (moments[index].0 / F64(dot.share) - F64(dot.point.x.units)).abs() < 0.501
-    expect (moments[index].1 / F64(dot.share) - F64(dot.point.y.units)).abs() < 0.501
+    expect not cells.is_empty()
+    (x, y) = exact_center(cells)
+    expect (x - F64(dot.point.x)).abs() < 0.00501 and (y - F64(dot.point.y)).abs() < 0.00501
   }
 }

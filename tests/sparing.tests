@@ -2,57 +2,38 @@
 
 import random
 import stipple { Dot, Drawing, Point, Settings }
-import ./plain
-import ./scene { Scene }
+import ./helpers/plain
+import ./helpers/scene { Cell, Scene }
 
-// Returns the dots whose cells share an edge with this dot's.
-fn neighbors_of(scene: Scene, owners: [Int], dot: Int) -> List<Int> {
-  var found = Set<Int>()
-  for cell, owner in owners {
-    if owner != dot { continue }
+// Hands each cell to the nearest heir, and says whether they all have room for what they get.
+fn fits(cells: [Cell], heirs: [Dot], upper: Int) -> Bool {
+  if heirs.is_empty() { return cells.is_empty() }
 
-    (column, row) = (cell % scene.width, cell / scene.width)
-    for (x, y) in [(column - 1, row), (column + 1, row), (column, row - 1), (column, row + 1)] {
-      if 0 <= x < scene.width and 0 <= y < scene.height { found.add(owners[y * scene.width + x]) }
-    }
-  }
-
-  found.keys().filter(other => other != dot)
-}
-
-// Hands a dot's cells to the nearest of its neighbors, and says whether each has room for them.
-fn fits(scene: Scene, drawing: Drawing, owners: [Int], dot: Int) -> Bool {
-  heirs = neighbors_of(scene, owners, dot).map(neighbor => drawing.dots[neighbor])
   var gains = List.filled(heirs.size, 0)
-  for cell, density in scene.densities {
-    if owners[cell] != dot or not scene.mask[cell] or density == 0 { continue }
-    if heirs.is_empty() { return false }
-    gains[plain.nearest_dot(heirs, cell % scene.width, cell / scene.width)] += density
+  for cell in cells {
+    gains[plain.nearest_dot(heirs, cell.column, cell.row)] += cell.density
   }
 
-  every at, gain in gains {
-    gain == 0 or heirs[at].share + gain <= drawing.settings.upper
-  }
+  every at, gain in gains { gain == 0 or heirs[at].share + gain <= upper }
 }
 
 fn expect_right_removals(scene: Scene, edit drawing: Drawing) {
   if drawing.dots.is_empty() { return }
 
   before = copy drawing
-  owners = List.filled_by(scene.mask.size, cell => {
-    plain.nearest_dot(before.dots, cell % scene.width, cell / scene.width)
-  })
-
+  owners = plain.owners(scene.width, scene.height, before.dots)
+  cells = scene.cells_by_dot(before.dots)
   fates = drawing.step()
   for index, dot in before.dots {
     if dot.is_pinned or dot.share >= before.settings.lower { continue }
 
-    has_room = fits(scene, before, owners, index)
+    neighbors = plain.neighbors(scene.width, owners, index)
+    heirs = neighbors.map(neighbor => before.dots[neighbor])
+    has_room = fits(cells[index], heirs, before.settings.upper)
     if fates[index] is :removed {
       expect has_room
     } else if has_room {
       is_heaviest = before.dots.all(other => other.share <= dot.share)
-      neighbors = neighbors_of(scene, owners, index)
       expect is_heaviest or neighbors.any(neighbor => fates[neighbor] is :split(_) | :removed)
     }
   }

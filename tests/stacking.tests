@@ -2,7 +2,7 @@
 
 import random
 import stipple { Dot, Drawing, Picture, Point, Settings }
-import ./scene { Scene, random_settings }
+import ./helpers/scene { Scene, random_settings }
 
 const center = Point { x: 1.5, y: 1.5 }
 

@@ -1,6 +1,6 @@
 import random
 import stipple { Dot, Drawing, Picture, PinOutsideMask, Point, Settings }
-import ./scene { Scene, pins, random_settings }
+import ./helpers/scene { Scene, pins, random_settings }
 
 test "a drawing starts as one dot that holds everything" {
   drawing = Drawing.new(Picture.unmasked(3, 1, [10, 20, 10]), Settings.new(10, radius: 0.25))

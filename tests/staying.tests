@@ -2,8 +2,8 @@
 
 import random
 import stipple { Cells, Dot, Drawing, Fate, Picture, Point, Settings }
-import ./plain
-import ./scene { Scene, random_settings }
+import ./helpers/plain
+import ./helpers/scene { Scene, random_settings }
 
 fn ramp() -> Scene { Scene.of(120, 120, (x, y) => x + y) }
 
@@ -176,24 +176,6 @@ test "an edit to one corner after exactly 100 rounds moves nothing in the far ha
   expect movers(drawing, scene).count(index => drawing.dots[index].point.x >= 150) == 0
 }
 
-// Returns the dot that has this cell, and those whose cells share an edge with that dot's.
-fn dots_around(scene: Scene, dots: [Dot], cell: Int) -> Set<Int> {
-  owners = List.filled_by(scene.mask.size, at => {
-    plain.nearest_dot(dots, at % scene.width, at / scene.width)
-  })
-
-  var around = Set.of([owners[cell]])
-  for at, owner in owners {
-    left = if at % scene.width > 0 { owners[at - 1] } else { owner }
-    above = owners.get(at - scene.width) else owner
-    for pair in [[owner, left], [owner, above]] {
-      if pair.has(owners[cell]) { around.extend(pair) }
-    }
-  }
-
-  around
-}
-
 test "from the last round of patience on, an edit moves only its own dot and the neighbors" (
   seed: u32,
 ) {
@@ -207,7 +189,9 @@ test "from the last round of patience on, an edit moves only its own dot and the
     cell = rng.below(scene.densities.size)
     scene.densities[cell] += 1
     moved = movers(drawing, scene)
-    expect dots_around(scene, drawing.dots, cell).has_all(Set.of(moved))
+    owners = plain.owners(scene.width, scene.height, drawing.dots)
+    neighbors = plain.neighbors(scene.width, owners, owners[cell])
+    expect moved.all(dot => dot == owners[cell] or neighbors.has(dot))
     expect settings.patience > 0 or moved.is_empty()
     drawing.set_picture(scene.picture())
   }

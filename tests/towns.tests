@@ -2,8 +2,7 @@
 
 import random { Rng }
 import stipple { Cells, Dot, Drawing, Fate, Picture, Point, Settings, Tooling }
-import ./plain
-import ./scene { Scene }
+import ./helpers/scene { Cell, Scene, exact_center }
 
 fn settled(take picture: Picture, settings: Settings, dots: [Dot] = []) -> Drawing {
   var drawing = Drawing.new(picture, settings, dots)
@@ -98,8 +97,6 @@ test "twenty towns each have a dot, before and after they move" {
   }
 }
 
-data Cell { column: Int, row: Int, density: Int }
-
 // Tries every square that has one of the cells' columns and one of their rows as its first.
 fn has_nine_tenths_in_square(cells: [Cell], side: Int) -> Bool {
   share = cells.sum(cell => cell.density)
@@ -116,12 +113,7 @@ fn has_nine_tenths_in_square(cells: [Cell], side: Int) -> Bool {
 // Says that a dot is further from its exact center, which is in the mask, than the side of some
 // square that has nine tenths of its share.
 fn is_too_far(scene: Scene, dot: Dot, cells: [Cell]) -> Bool {
-  var x = 0.5, y = 0.5
-  for cell in cells {
-    x += F64(cell.column) * F64(cell.density) / F64(dot.share)
-    y += F64(cell.row) * F64(cell.density) / F64(dot.share)
-  }
-
+  (x, y) = exact_center(cells)
   distance = ((x - F64(dot.point.x)).powi(2) + (y - F64(dot.point.y)).powi(2)).sqrt()
   shorter = (distance - 1e-9).to_int_clamped(0, 100)
   scene.covers(Point.of_cell(x.to_int_clamped(0, 100), y.to_int_clamped(0, 100)))
@@ -132,13 +124,7 @@ fn is_too_far(scene: Scene, dot: Dot, cells: [Cell]) -> Bool {
 fn expect_no_rest_too_far(scene: Scene, edit drawing: Drawing) {
   for _ in 0..3 {
     dots = drawing.dots
-    var shares = List.filled(dots.size, List<Cell>())
-    for cell, density in scene.densities {
-      if not scene.mask[cell] or density == 0 { continue }
-      (column, row) = (cell % scene.width, cell / scene.width)
-      shares[plain.nearest_dot(dots, column, row)].push(Cell { column, row, density })
-    }
-
+    shares = scene.cells_by_dot(dots)
     for index, fate in drawing.step() {
       if fate is :stayed and not dots[index].is_pinned {
         expect not is_too_far(scene, dots[index], shares[index])

@@ -6,6 +6,8 @@ import ./plain
 
 pub data Scene { width: Int, height: Int, densities: List<Int>, mask: List<Bool> }
 
+pub data Cell { column: Int, row: Int, density: Int }
+
 // Some scenes are nearly blank or nearly all masked out, and some have cells that outweigh a dot.
 pub fn Scene.random(edit rng: Rng) -> Scene {
   (width, height) = (rng.between(1, 14), rng.between(1, 14))
@@ -75,19 +77,36 @@ pub fn random_settings(edit rng: Rng) -> Settings {
 
 pub fn pins(dots: [Dot]) -> List<Point> { dots.filter(dot => dot.is_pinned).map(dot => dot.point) }
 
+// Returns the cells that make up each dot's share, leaving out those that add nothing to it.
+pub fn Scene.cells_by_dot(self, dots: [Dot]) -> List<List<Cell>> {
+  var cells = List.filled(dots.size, List<Cell>())
+  for cell, density in @densities {
+    if not @mask[cell] or density == 0 { continue }
+    (column, row) = (cell % @width, cell / @width)
+    cells[plain.nearest_dot(dots, column, row)].push(Cell { column, row, density })
+  }
+
+  cells
+}
+
+// Returns the x and y of the cells' weighted center.
+pub fn exact_center(cells: [Cell]) -> (F64, F64) {
+  weight = F64(cells.sum(cell => cell.density))
+  var x = 0.5, y = 0.5
+  for cell in cells {
+    x += F64(cell.column) * F64(cell.density) / weight
+    y += F64(cell.row) * F64(cell.density) / weight
+  }
+
+  (x, y)
+}
+
 // Expects that the dots are inside the mask, and that each holds the cells that are nearest to it
 // and has a size to match.
 pub fn Scene.expect_shared_out(self, drawing: Drawing) {
   expect drawing.dots.all(dot => @covers(dot.point))
-
-  var shares = List.filled(drawing.dots.size, 0)
-  for cell, density in @densities {
-    if not @mask[cell] or density == 0 { continue }
-    expect not drawing.dots.is_empty()
-    shares[plain.nearest_dot(drawing.dots, cell % @width, cell / @width)] += density
-  }
-
-  expect drawing.dots.map(dot => dot.share) == shares
+  expect drawing.dots.map(dot => dot.share)
+    == @cells_by_dot(drawing.dots).map(cells => cells.sum(cell => cell.density))
   for dot in drawing.dots { expect_sized(drawing.settings, dot) }
 }
 
