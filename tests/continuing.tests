@@ -1,26 +1,24 @@
 import json
 import stipple { Dot, Drawing, Picture, Point, Settings }
+import ./helpers/drawings { gray, pin, settled }
+import ./helpers/scene { Scene }
 
 const width = 160
 const height = 40
 
-fn picture_of(density: fn(Int) -> Int, is_inside: fn(Int) -> Bool) -> Picture {
-  columns = List.filled_by(width * height, cell => cell % width)
-  Picture.new(width, height, columns.map(x => density(x)), columns.map(x => is_inside(x)))
+fn gray_drawing() -> Drawing {
+  settled(gray(width, height, 10), Settings.new(320), [pin(3, 3)])
 }
 
-fn gray() -> Picture { picture_of(_ => 10, _ => true) }
-
-fn gray_drawing() -> Drawing {
-  var drawing = Drawing.new(gray(), Settings.new(320), from: [Dot.pinned(Point { x: 3, y: 3 })])
-  expect drawing.settle()
-  drawing
+// The same gray, with a mask that has only this many columns.
+fn gray_up_to(columns: Int) -> Picture {
+  Scene.of(width, height, (_, _) => 10).within((x, _) => x < columns).picture()
 }
 
 test "the same picture again changes nothing" {
   var drawing = gray_drawing()
   (dots, rounds) = (drawing.dots, drawing.rounds)
-  drawing.set_picture(gray())
+  drawing.set_picture(gray(width, height, 10))
   expect drawing.settle()
   expect drawing.rounds == rounds + 1 and drawing.dots == dots
 }
@@ -28,7 +26,7 @@ test "the same picture again changes nothing" {
 test "a change at one end leaves the dots at the other where they were" {
   var drawing = gray_drawing()
   far_dots = drawing.dots.filter(dot => dot.point.x >= 80)
-  drawing.set_picture(picture_of(x => if x < 20 { 30 } else { 10 }, _ => true))
+  drawing.set_picture(Scene.of(width, height, (x, _) => if x < 20 { 30 } else { 10 }).picture())
   expect drawing.settle()
   expect drawing.dots.filter(dot => dot.point.x >= 80) == far_dots
   expect 65 <= drawing.dots.count(dot => dot.point.x < 20) <= 85  // That part is worth 75.
@@ -37,19 +35,18 @@ test "a change at one end leaves the dots at the other where they were" {
 test "dots that a shrinking mask leaves behind are brought in, and then thinned out" {
   var drawing = gray_drawing()
   count = drawing.dots.size
-  drawing.set_picture(picture_of(_ => 10, x => x < 40))
+  drawing.set_picture(gray_up_to(40))
   expect drawing.dots.size == count and drawing.dots.all(dot => dot.point.x < 40)
   expect drawing.settle()
   expect 45 <= drawing.dots.size <= 58  // That part is worth 50.
 }
 
 test "a drawing can fade to nothing and grow back" {
-  var drawing = Drawing.new(gray(), Settings.new(320))
-  expect drawing.settle()
-  for blank in [picture_of(_ => 0, _ => true), picture_of(_ => 10, _ => false)] {
+  var drawing = settled(gray(width, height, 10), Settings.new(320))
+  for blank in [gray(width, height, 0), gray_up_to(0)] {
     drawing.set_picture(blank)
     expect drawing.settle() and drawing.dots.is_empty()
-    drawing.set_picture(gray())
+    drawing.set_picture(gray(width, height, 10))
     expect drawing.settle() and 190 <= drawing.dots.size <= 210
   }
 }
@@ -57,7 +54,7 @@ test "a drawing can fade to nothing and grow back" {
 test "dots that were saved as JSON carry on just as the drawing does" {
   var drawing = gray_drawing()
   saved = json.encode(drawing.dots)
-  ramp = picture_of(x => x / 8, _ => true)
+  ramp = Scene.of(width, height, (x, _) => x / 8).picture()
   var restored = Drawing.new(ramp, drawing.settings, from: json.decode<List<Dot>>(saved))
   drawing.set_picture(ramp)
   expect drawing.settle() and restored.settle()

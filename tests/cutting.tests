@@ -4,22 +4,16 @@ import json
 import stipple {
   Cells, Dot, Drawing, LeftOut, Picture, PinDoesNotFit, Plan, Point, Reason, Settings, Tooling,
 }
+import ./helpers/drawings { free, gray, pin }
+import ./helpers/panels { owners_panel, owners_tooling, tooling }
 import ./helpers/scene { Scene }
-
-pub fn tooling(gap: Cells = 0, margin: Cells = 0, pin_drill: Cells? = none) -> Tooling {
-  Tooling.new([1, 1.5, 2], gap, margin, pin_drill)
-}
-
-pub fn free(x: Cells, y: Cells = 2) -> Dot { Dot { point: Point { x, y } } }
-pub fn pin(x: Cells, y: Cells = 2) -> Dot { Dot.pinned(Point { x, y }) }
-
-pub fn gray(width: Int, height: Int) -> Picture { Scene.of(width, height, (_, _) => 1).picture() }
 
 fn strip(dots: [Dot]) -> Drawing {
   Drawing.new(gray(12, 4), Settings.new(16, radius: 2.0), dots)
 }
 
 fn radii(plan: Plan) -> List<Cells> { plan.holes.map(hole => hole.radius) }
+fn reasons(plan: Plan) -> List<Reason> { plan.left_out.map(dot => dot.reason) }
 
 test "holes grow in turn, as far as the gap and the margin let them" {
   drawing = strip([free(2), free(6), free(10)])
@@ -73,7 +67,7 @@ test "a dot gets the nearest drill, unless it's free and too small" {
   expect radii(lone_plan(free(2), 1.25)) == [1]
   expect radii(lone_plan(free(2), 1.26)) == [1.5]
   expect radii(lone_plan(free(2), 0.51)) == [1]
-  expect lone_plan(free(2), 0.5).left_out.map(dot => dot.reason) == [:too_small]
+  expect reasons(lone_plan(free(2), 0.5)) == [:too_small]
   expect radii(lone_plan(pin(2), 0.5)) == [1]
 }
 
@@ -86,15 +80,13 @@ test "the margin is kept from the corner of a cell that's left out, until the ma
   var drawing = beside_a_missing_cell(free(4.5, 4))
   expect radii(drawing.cutting_plan(tooling(margin: 0.5))) == [2]
   expect radii(drawing.cutting_plan(tooling(margin: 0.51))) == [1.5]
-  expect drawing.cutting_plan(tooling(margin: 1.51)).left_out.map(dot => dot.reason) == [:at_edge]
+  expect reasons(drawing.cutting_plan(tooling(margin: 1.51))) == [:at_edge]
   expect beside_a_missing_cell(pin(4.5, 4))
     .cutting_plan(tooling(margin: 1.51)) fails PinDoesNotFit { index: 0, reason: :at_edge, .. }
 
   drawing.set_picture(gray(10, 10))
   expect radii(drawing.cutting_plan(tooling(margin: 1.51))) == [2]
 }
-
-fn reasons(plan: Plan) -> List<Reason> { plan.left_out.map(dot => dot.reason) }
 
 fn slats_plan(margin: Cells) -> Plan {
   picture = Picture.new(5, 4, List.filled(20, 1), List.filled_by(20, cell => cell % 5 % 2 == 0))
@@ -154,7 +146,7 @@ test "the largest lengths leave dots out, and nothing overflows" {
   drawing = Drawing.new(gray(12, 4), Settings.new(16, radius: 1e290), [free(2), free(6)])
   expect radii(drawing.cutting_plan(Tooling.new([1, most], gap: most, margin: 0))) == [1]
   plan = drawing.cutting_plan(Tooling.new([each(1, most)], gap: most, margin: most))
-  expect plan.left_out.map(dot => dot.reason) == [:at_edge, :at_edge]
+  expect reasons(plan) == [:at_edge, :at_edge]
   expect strip([pin(2)]).cutting_plan(tooling(pin_drill: most)) fails PinDoesNotFit {
     reason: :at_edge,
     ..,
@@ -199,21 +191,6 @@ test "a plan is saved as JSON, and reads back" {
   expect json.decode<Plan>(json.encode(plan)) == plan
 }
 
-pub fn owners_panel(settings: Settings) -> Drawing {
-  var scene = Scene.of(500, 300, (column, _) => 20 + 47 * column / 100)
-  for cell, edit is_inside in scene.mask {
-    is_inside = (cell % 500 - 380).pow(2) + (cell / 500 - 150).pow(2) >= 2025
-  }
-
-  var drawing = Drawing.new(scene.picture(), settings, [pin(25, 25), pin(475, 25)])
-  expect drawing.settle()
-  drawing
-}
-
-pub fn owners_tooling() -> Tooling {
-  Tooling.new([1.5, 2, 2.5, 3, 3.5], gap: 1.5, margin: 2, pin_drill: 4)
-}
-
 test "the owner's panel can be cut with five drills and a pin drill" {
   drawing = owners_panel(Settings.new(14_000, radius: 3.1))
   expect drawing.dots.size == 1376
@@ -221,7 +198,7 @@ test "the owner's panel can be cut with five drills and a pin drill" {
   before = (copy drawing.dots, drawing.rounds)
   plan = drawing.cutting_plan(owners_tooling())
   expect counts(plan) == [(1.5, 37), (2, 48), (2.5, 185), (3, 957), (3.5, 107), (4, 2)]
-  expect plan.left_out.map(dot => dot.reason) == List.filled(40, Reason.at_edge)
+  expect reasons(plan) == List.filled(40, Reason.at_edge)
   expect areas(plan) == "0.2490 beside 0.2891"
   expect (drawing.dots, drawing.rounds) == before
 }

@@ -5,7 +5,8 @@ import stipple {
   BadIncrement, Cells, Dot, Drawing, Hole, LeftOut, Picture, PinBetweenStops, PinDoesNotFit, Plan,
   Point, Settings, ToolingError,
 }
-import ./cutting { free, gray, owners_panel, owners_tooling, pin, tooling }
+import ./helpers/drawings { free, gray, pin }
+import ./helpers/panels { owners_panel, owners_tooling, tooling }
 
 fn square(dots: [Dot], radius: F64 = 2.0) -> Drawing {
   Drawing.new(gray(12, 12), Settings.new(144, radius), dots)

@@ -2,24 +2,13 @@
 
 import random
 import stipple { Cells, Dot, Drawing, Fate, Picture, Point, Settings }
+import ./helpers/drawings { continued, settled }
 import ./helpers/plain
 import ./helpers/scene { Scene, random_settings }
 
 fn ramp() -> Scene { Scene.of(120, 120, (x, y) => x + y) }
 
 fn hasty() -> Settings { Settings.new(9000, lower: 8900, upper: 9100, patience: 10) }
-
-fn settled(scene: Scene, settings: Settings, dots: [Dot] = []) -> Drawing {
-  var drawing = Drawing.new(scene.picture(), settings, dots)
-  expect drawing.settle()
-  drawing
-}
-
-fn continued(take drawing: Drawing, scene: Scene) -> Drawing {
-  drawing.set_picture(scene.picture())
-  expect drawing.settle()
-  drawing
-}
 
 fn expect_unstirred(drawing: Drawing, scene: Scene) {
   again = continued(continued(drawing, scene), scene)
@@ -51,12 +40,12 @@ fn expect_local(before: Drawing, next: Scene) {
     == before.dots.filter(dot => dot.point.column() >= half)
 
   found = after.dots.count(dot => dot.point.column() < half / 2)
-  due = settled(next, before.settings).dots.count(dot => dot.point.column() < half / 2)
+  due = settled(next.picture(), before.settings).dots.count(dot => dot.point.column() < half / 2)
   expect (found - due).abs() * 4 <= due
 }
 
 test "a drawing that ran out of patience isn't stirred by the same picture" {
-  drawing = settled(ramp(), hasty())
+  drawing = settled(ramp().picture(), hasty())
   expect drawing.rounds > 10
   expect_unstirred(drawing, ramp())
 }
@@ -64,7 +53,7 @@ test "a drawing that ran out of patience isn't stirred by the same picture" {
 test "no settled drawing is stirred by the same picture, even after a change" (seed: u32) {
   var rng = random.new(seed)
   var scene = Scene.random(edit rng)
-  var drawing = settled(scene, random_settings(edit rng), scene.random_dots(edit rng))
+  var drawing = settled(scene.picture(), random_settings(edit rng), scene.random_dots(edit rng))
   for _ in 0..3 {
     expect_unstirred(drawing, scene)
     scene.densities[rng.below(scene.densities.size)] /= 2
@@ -74,7 +63,8 @@ test "no settled drawing is stirred by the same picture, even after a change" (s
 }
 
 test "a change at one end of a ramp leaves the other, with or without patience left" {
-  drawing = settled(ramp(), each(hasty(), Settings.new(4000), Settings.new(4000, patience: 3)))
+  drawing =
+    settled(ramp().picture(), each(hasty(), Settings.new(4000), Settings.new(4000, patience: 3)))
   expect_local(drawing, changed(ramp(), each(Change.all)))
 }
 
@@ -82,7 +72,7 @@ test "a dot map that never came to rest by itself changes only where its picture
   set_time_limit(120s)
   var rng = random.new(1)
   map = Scene.dot_map(200, 200, edit rng)
-  drawing = settled(map, Settings.new(map.densities.sum() / 1500))
+  drawing = settled(map.picture(), Settings.new(map.densities.sum() / 1500))
   expect drawing.rounds > drawing.settings.patience
   expect_unstirred(drawing, map)
   for change in Change.all { expect_local(drawing, changed(map, change)) }

@@ -2,13 +2,8 @@
 
 import random { Rng }
 import stipple { Cells, Dot, Drawing, Fate, Picture, Point, Settings, Tooling }
+import ./helpers/drawings { settled }
 import ./helpers/scene { Cell, Scene, exact_center }
-
-fn settled(take picture: Picture, settings: Settings, dots: [Dot] = []) -> Drawing {
-  var drawing = Drawing.new(picture, settings, dots)
-  expect drawing.settle()
-  drawing
-}
 
 // Each town is a column, a row and the density of that one cell.
 fn on_blank_paper(towns: [(Int, Int, Int)]) -> Picture {

@@ -29,6 +29,12 @@ pub fn Scene.of(width: Int, height: Int, density: fn(Int, Int) -> Int) -> Scene 
   Scene { width, height, densities, mask: List.filled(width * height, true) }
 }
 
+// Gives the scene another mask, which has the cells at these columns and rows.
+pub fn Scene.within(take self, is_inside: fn(Int, Int) -> Bool) -> Scene {
+  mask = List.filled_by(@mask.size, cell => is_inside(cell % @width, cell / @width))
+  Scene { ..self, mask }
+}
+
 // Returns towns of many sizes in nearly empty country.
 pub fn Scene.dot_map(width: Int, height: Int, edit rng: Rng) -> Scene {
   towns = List.filled_by(12, _ => (rng.below(width), rng.below(height), rng.between(10, 200)))
