@@ -1,3 +1,5 @@
+// Checks where a dot moves to, and when it rests. towns.tests has the cases on faint ground.
+
 import stipple { Dot, Drawing, Picture, Point, Settings }
 
 fn drawing_of(picture: Picture, dots: [Dot], tolerance: F64 = 0.0) -> Drawing {

@@ -43,6 +43,14 @@ test "dots come in from far off the grid, whichever way a strip lies" {
     == List.filled(length, Point.of_cell(0, 0))
 }
 
+test "a tall strip's mask can be emptied, within a test's limit on steps" {
+  (count, blank) = (50_000, List.filled(50_000, 0))
+  dots = List.filled_by(count, row => Dot { point: Point.of_cell(0, row) })
+  var drawing = Drawing.new(Picture.unmasked(1, count, blank), Settings.new(1), dots)
+  drawing.set_picture(Picture.new(1, count, blank, List.filled(count, false)))
+  expect drawing.dots.is_empty()
+}
+
 const side = 2400
 
 type Border = rows | columns | ring

@@ -1,3 +1,5 @@
+// Checks when a dot splits, and into what. towns.tests has the pin that holds a distant town.
+
 import stipple { Dot, Drawing, Picture, Point, Settings }
 
 test "a dot splits just above the upper limit, and not at it" {

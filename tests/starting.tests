@@ -1,3 +1,5 @@
+// Checks the dots that a drawing starts with.
+
 import random
 import stipple { Dot, Drawing, Picture, PinOutsideMask, Point, Settings }
 import ./helpers/scene { Scene, pins, random_settings }
@@ -45,15 +47,4 @@ test "of equally near cells, a dot is brought to its own row, or else above, and
   expect start_among([0, 1, 2, 6, 7, 8]) == Point { x: 1.5, y: 0.5 }
   expect start_among([0, 2, 6, 8]) == Point { x: 0.5, y: 0.5 }
   expect start_among([5, 7]) == Point { x: 2.5, y: 1.5 }
-}
-
-test "settling says whether a round changed nothing, and counts only the rounds that it ran" {
-  var drawing = Drawing.new(Picture.unmasked(3, 1, [10, 20, 10]), Settings.new(10))
-  expect not drawing.settle(max_rounds: 0)
-  expect drawing.dots.size == 1 and drawing.rounds == 0
-  expect not drawing.settle(max_rounds: 1)
-  expect drawing.dots.map(dot => dot.share) == [10, 20, 10]
-  expect drawing.settle(max_rounds: 1)
-  expect drawing.rounds == 2
-  expect not drawing.settle(max_rounds: 0)
 }

@@ -1,7 +1,8 @@
-// Checks every rule in NOTES.md after each round, on random pictures.
+// Checks, on random pictures, that each round keeps the shares, the limits, the pins and the mask,
+// and that drawings settle.
 
 import random
-import stipple { Dot, Drawing, Fate, PinOutsideMask, Point, Settings }
+import stipple { Dot, Drawing, Fate, Picture, PinOutsideMask, Point, Settings }
 import ./helpers/scene { Scene, exact_center, pins, random_settings }
 
 // Returns where the dots should be after these fates, having checked that each fate was allowed.
@@ -56,6 +57,17 @@ test "every round keeps the rules, before and after the picture changes" (seed: 
     expect drawing.dots == before.dots
     expect_lawful_rounds(scene, edit drawing, 1)
   }
+}
+
+test "settling says whether a round changed nothing, and counts only the rounds that it ran" {
+  var drawing = Drawing.new(Picture.unmasked(3, 1, [10, 20, 10]), Settings.new(10))
+  expect not drawing.settle(max_rounds: 0)
+  expect drawing.dots.size == 1 and drawing.rounds == 0
+  expect not drawing.settle(max_rounds: 1)
+  expect drawing.dots.map(dot => dot.share) == [10, 20, 10]
+  expect drawing.settle(max_rounds: 1)
+  expect drawing.rounds == 2
+  expect not drawing.settle(max_rounds: 0)
 }
 
 // Expects that a dot is above the limit only if its share is one cell, which a pin has to be in.

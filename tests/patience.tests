@@ -1,82 +1,9 @@
-// Checks that a new picture stirs the dots where it has changed, and leaves the others alone.
+// Checks when dots run out of patience, and which of them get more from a new picture.
 
 import random
 import stipple { Cells, Dot, Drawing, Fate, Picture, Point, Settings }
-import ./helpers/drawings { continued, settled }
 import ./helpers/plain
-import ./helpers/scene { Scene, random_settings }
-
-fn ramp() -> Scene { Scene.of(120, 120, (x, y) => x + y) }
-
-fn hasty() -> Settings { Settings.new(9000, lower: 8900, upper: 9100, patience: 10) }
-
-fn expect_unstirred(drawing: Drawing, scene: Scene) {
-  again = continued(continued(drawing, scene), scene)
-  expect again.rounds == drawing.rounds + 2 and again.dots == drawing.dots
-}
-
-type Change = darker | paler | masked
-
-// Changes the left eighth of a scene.
-fn changed(take scene: Scene, change: Change) -> Scene {
-  for cell in 0..scene.mask.size {
-    if cell % scene.width >= scene.width / 8 { continue }
-    match change {
-      :darker => scene.densities[cell] *= 3
-      :paler => scene.densities[cell] /= 4
-      :masked => scene.mask[cell] = false
-    }
-  }
-
-  scene
-}
-
-// Expects that the right half stays, and that the left gets about as many dots as a new drawing
-// has.
-fn expect_local(before: Drawing, next: Scene) {
-  half = next.width / 2
-  after = continued(before, next)
-  expect after.dots.filter(dot => dot.point.column() >= half)
-    == before.dots.filter(dot => dot.point.column() >= half)
-
-  found = after.dots.count(dot => dot.point.column() < half / 2)
-  due = settled(next.picture(), before.settings).dots.count(dot => dot.point.column() < half / 2)
-  expect (found - due).abs() * 4 <= due
-}
-
-test "a drawing that ran out of patience isn't stirred by the same picture" {
-  drawing = settled(ramp().picture(), hasty())
-  expect drawing.rounds > 10
-  expect_unstirred(drawing, ramp())
-}
-
-test "no settled drawing is stirred by the same picture, even after a change" (seed: u32) {
-  var rng = random.new(seed)
-  var scene = Scene.random(edit rng)
-  var drawing = settled(scene.picture(), random_settings(edit rng), scene.random_dots(edit rng))
-  for _ in 0..3 {
-    expect_unstirred(drawing, scene)
-    scene.densities[rng.below(scene.densities.size)] /= 2
-    drawing = continued(drawing, scene)
-    scene.expect_shared_out(drawing)
-  }
-}
-
-test "a change at one end of a ramp leaves the other, with or without patience left" {
-  drawing =
-    settled(ramp().picture(), each(hasty(), Settings.new(4000), Settings.new(4000, patience: 3)))
-  expect_local(drawing, changed(ramp(), each(Change.all)))
-}
-
-test "a dot map that never came to rest by itself changes only where its picture does" {
-  set_time_limit(120s)
-  var rng = random.new(1)
-  map = Scene.dot_map(200, 200, edit rng)
-  drawing = settled(map.picture(), Settings.new(map.densities.sum() / 1500))
-  expect drawing.rounds > drawing.settings.patience
-  expect_unstirred(drawing, map)
-  for change in Change.all { expect_local(drawing, changed(map, change)) }
-}
+import ./helpers/scene { Scene }
 
 // Returns six dots in a row that have run out of patience. They're off center, so any that's given
 // more patience moves.
@@ -136,6 +63,8 @@ test "a new drawing gives all its dots their patience back" {
     == [0, 1, 2, 3, 4, 5]
 }
 
+fn xs(drawing: Drawing) -> List<Cells> { drawing.dots.map(dot => dot.point.x) }
+
 // Runs a round, raises the first cell, runs another, and returns each dot's x.
 fn row_after_edit(patience: Size) -> List<Cells> {
   var scene = Scene.of(128, 1, (_, _) => 2)
@@ -146,11 +75,11 @@ fn row_after_edit(patience: Size) -> List<Cells> {
   )
 
   _ = drawing.step()
-  expect drawing.dots.map(dot => dot.point.x) == [0.5, 3, 9, 19.5, 37, 88]
+  expect xs(drawing) == [0.5, 3, 9, 19.5, 37, 88]
   scene.densities[0] = 3
   drawing.set_picture(scene.picture())
   _ = drawing.step()
-  drawing.dots.map(dot => dot.point.x)
+  xs(drawing)
 }
 
 test "patience has run out as soon as its last round has been run" {
@@ -186,8 +115,6 @@ test "from the last round of patience on, an edit moves only its own dot and the
     drawing.set_picture(scene.picture())
   }
 }
-
-fn xs(drawing: Drawing) -> List<Cells> { drawing.dots.map(dot => dot.point.x) }
 
 test "a dot without patience splits into dots that have none either" {
   var densities: List<Int> = [1, 1, 3, 9, 6, 1, 6, 1, 1, 3, 1, 6]

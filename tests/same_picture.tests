@@ -2,6 +2,7 @@
 
 import random { Rng }
 import stipple { Drawing, Picture, Settings }
+import ./helpers/drawings { continued, gray, hasty, pin, ramp, restless_map, settled }
 import ./helpers/scene { Scene, random_settings }
 
 fn row() -> Picture { Picture.unmasked(4, 1, [9, 5, 1, 5]) }
@@ -100,4 +101,41 @@ test "any other picture restarts the count, however little it differs" {
   )
 
   expect drawing.rounds == 0
+}
+
+test "a settled drawing isn't stirred by the same picture" {
+  var drawing = settled(gray(160, 40, 10), Settings.new(320), [pin(3, 3)])
+  (dots, rounds) = (drawing.dots, drawing.rounds)
+  drawing.set_picture(gray(160, 40, 10))
+  expect drawing.settle()
+  expect drawing.rounds == rounds + 1 and drawing.dots == dots
+}
+
+fn expect_unstirred(drawing: Drawing, scene: Scene) {
+  again = continued(continued(drawing, scene), scene)
+  expect again.rounds == drawing.rounds + 2 and again.dots == drawing.dots
+}
+
+test "a drawing that ran out of patience isn't stirred by the same picture" {
+  drawing = settled(ramp().picture(), hasty())
+  expect drawing.rounds > 10
+  expect_unstirred(drawing, ramp())
+}
+
+test "a dot map that never came to rest by itself isn't stirred by the same picture" {
+  set_time_limit(120s)
+  (map, drawing) = restless_map()
+  expect_unstirred(drawing, map)
+}
+
+test "no settled drawing is stirred by the same picture, even after a change" (seed: u32) {
+  var rng = random.new(seed)
+  var scene = Scene.random(edit rng)
+  var drawing = settled(scene.picture(), random_settings(edit rng), scene.random_dots(edit rng))
+  for _ in 0..3 {
+    expect_unstirred(drawing, scene)
+    scene.densities[rng.below(scene.densities.size)] /= 2
+    drawing = continued(drawing, scene)
+    scene.expect_shared_out(drawing)
+  }
 }
