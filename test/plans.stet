@@ -2,8 +2,7 @@
 // each takes with the time to settle the dots.
 
 import stipple { Cells, Dot, Drawing, Hole, Picture, Point, Settings, Tooling }
-
-data Broken { plan: Text, rule: Text }
+import ./helpers/checks { check, picture_of, timed_plan }
 
 const width = 4000
 const height = 3000
@@ -13,12 +12,9 @@ const coarsest: Cells = 250
 
 // A shaded panel, with a square window that reaches from (100, 100) to (500, 500).
 fn panel() -> Picture {
-  densities = List.filled_by(width * height, cell => 20 + cell % width / 20)
-  mask = List.filled_by(width * height, cell => {
-    not (100 <= cell % width < 500 and 100 <= cell / width < 500)
+  picture_of(width, height, (x, y) => {
+    if 100 <= x < 500 and 100 <= y < 500 { none } else { 20 + x / 20 }
   })
-
-  Picture.new(width, height, densities, mask)
 }
 
 fn are_closer(a: Point, b: Point, least: Cells) -> Bool {
@@ -56,28 +52,15 @@ fn check_plan(
   increment: Cells?,
   time_to_settle: Duration,
 ) {
-  start = Clock.monotonic()
-  plan = if increment is some(length) {
-    drawing.rounded_cutting_plan(tooling, length)
-  } else {
-    drawing.cutting_plan(tooling)
-  }
-
-  time = Clock.monotonic() - start
-  Console.print("{name}: {plan.holes.size} holes of {plan.drills.size} sizes, {time}")
+  plan = timed_plan(name, drawing, tooling, increment, allowed: time_to_settle)
 
   // A wide margin leaves only five stops of the coarsest increment.
   fewest = if increment == coarsest { 5 } else { 51 }
   listed = plan.holes.sum(hole => hole.share) + plan.left_out.sum(dot => dot.share)
-  for (rule, holds) in [
-    ("it takes no longer than settling", time <= time_to_settle),
-    ("the holes have room", plan.holes.size >= fewest and have_room(plan.holes, tooling)),
-    ("the holes are on stops", are_on_stops(plan.holes, increment else 0.01)),
-    ("each dot is listed", plan.holes.size + plan.left_out.size == drawing.dots.size),
-    ("the shares add up", listed == drawing.picture.total()),
-  ] {
-    if not holds { fail Broken { plan: name, rule } }
-  }
+  check(name, "the holes have room", plan.holes.size >= fewest and have_room(plan.holes, tooling))
+  check(name, "the holes are on stops", are_on_stops(plan.holes, increment else 0.01))
+  check(name, "each dot is listed", plan.holes.size + plan.left_out.size == drawing.dots.size)
+  check(name, "the shares add up", listed == drawing.picture.total())
 }
 
 // On the widest grid, a dot's nearest stop can be further out than any Point.
@@ -86,9 +69,8 @@ fn check_widest_grid() {
   dot = Dot { point: Point { x: 9_999_999.9, y: 0.5 } }
   drawing = Drawing.new(picture, Settings.new(picture.total()), [dot])
   plan = drawing.rounded_cutting_plan(Tooling.new([0.1], gap: 0, margin: 0), increment: 0.25)
-  if not plan.left_out.any(left => left.point == dot.point and left.reason is :at_edge) {
-    fail Broken { plan: "the widest grid", rule: "a stop off the grid is at the edge" }
-  }
+  is_at_edge = plan.left_out.any(left => left.point == dot.point and left.reason is :at_edge)
+  check("the widest grid", "a stop off the grid is at the edge", is_at_edge)
 }
 
 fn main() {

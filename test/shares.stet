@@ -3,8 +3,7 @@
 
 import random { Rng }
 import stipple { Dot, Drawing, Picture, Settings }
-
-data WrongShares { width: Int, height: Int, rounds: Int }
+import ./helpers/checks { check }
 
 fn dot_map(width: Int, height: Int, edit rng: Rng) -> List<Int> {
   towns = List.filled_by(20, _ => (rng.below(width), rng.below(height), rng.between(20, 400)))
@@ -46,10 +45,11 @@ fn main() {
     for max_rounds in [1, 500] {
       _ = drawing.settle(max_rounds)
       shares = drawing.dots.map(dot => dot.share)
-      Console.print("{width} by {height}: {shares.size} dots after round {drawing.rounds}")
-      if shares.size < 3000 or shares != plain_shares(width, densities, mask, drawing.dots) {
-        fail WrongShares { width, height, rounds: drawing.rounds }
-      }
+      name = "{width} by {height}, after round {drawing.rounds}"
+      Console.print("{name}: {shares.size} dots")
+      check(name, "there are thousands of dots", shares.size >= 3000)
+      due = plain_shares(width, densities, mask, drawing.dots)
+      check(name, "each dot has its nearest cells", shares == due)
     }
   }
 }

@@ -3,35 +3,31 @@
 
 import stipple { Drawing, Picture, Plan, Settings, Tooling }
 import unix { Process }
-
-data Broken { width: Int, height: Int, rule: Text }
+import ./helpers/checks { check }
 
 fn peak_memory() -> Int {
   :ok(_, _, bytes) = Process.resource_usage() else panic("a process can read its own usage")
   bytes
 }
 
-fn check(width: Int, height: Int) {
+fn check_grid(width: Int, height: Int) {
   (start, memory_at_start) = (Clock.monotonic(), peak_memory())
   drawing = Drawing.new(Picture.unmasked(width, height, []), Settings.new(1))
   tooling = Tooling.new([1], gap: 0, margin: 0)
   plans = [drawing.cutting_plan(tooling), drawing.rounded_cutting_plan(tooling, increment: 0.25)]
   (time, memory) = (Clock.monotonic() - start, peak_memory() - memory_at_start)
-  Console.print("{width} by {height}: {time}, {memory} bytes")
+  name = "{width} by {height}"
+  Console.print("{name}: {time}, {memory} bytes")
 
   empty = Plan { holes: [], left_out: [], drills: [], open_area: 0.0, dot_area: 0.0 }
-  for (rule, holds) in [
-    ("the plans are empty", plans.all(plan => plan == empty)),
-    ("they take a few megabytes at most", memory <= 5_000_000),
-    ("they come at once", time <= 1s),
-  ] {
-    if not holds { fail Broken { width, height, rule } }
-  }
+  check(name, "the plans are empty", plans.all(plan => plan == empty))
+  check(name, "they take a few megabytes at most", memory <= 5_000_000)
+  check(name, "they come at once", time <= 1s)
 }
 
 fn main() {
   for length in [100_000, 10_000_000] {
-    check(0, length)
-    check(length, 0)
+    check_grid(0, length)
+    check_grid(length, 0)
   }
 }
