@@ -2,8 +2,9 @@
 
 import ./cutting { PinDoesNotFit, pins_fit }
 import ./dot { Dot, only_pins_coincide, pins, same_places }
-import ./fate { Fate, inherited, is_lawful, lawful_outcome, outcome, successors }
+import ./fate { Fate, is_lawful, lawful_outcome, outcome, successors }
 import ./nearest { Run }
+import ./patience { Patience }
 import ./picture { Picture }
 import ./plan { Plan, make_plan }
 import ./point { Cells, Point }
@@ -25,8 +26,7 @@ pub type Drawing {
   runs: List<Run>,
   // The number of rounds that have been run on this picture.
   pub readonly rounds: Int = 0,
-  // Whether each dot has run out of patience, so that it only splits, or goes if it's empty.
-  is_winding_down: List<Bool>,
+  patience: Patience,
 }
   claim @dots.sum(dot => dot.share) == @picture.total()
   claim is_shared_out(@picture, @dots)
@@ -35,7 +35,7 @@ pub type Drawing {
   claim every dot in @dots { @picture.contains(dot.point) }
   claim every pub method { pins(@dots) == pins(old @dots) }
   // Patience has run out as soon as its last round has been run.
-  claim @rounds < @settings.patience or not @is_winding_down.has(false)
+  claim @rounds < @settings.patience or @patience.is_all_spent()
 
 // The index is the pin's place among the dots that were given.
 pub data PinOutsideMask { index: Int, point: Point }
@@ -86,8 +86,7 @@ pub fn Drawing.new(take picture: Picture, settings: Settings, from: [Dot] = []) 
   }
 
   runs = share_out(picture, settings, edit dots)
-  is_winding_down = List.filled(dots.size, settings.patience == 0)
-  Drawing { picture, settings, dots, runs, is_winding_down }
+  Drawing { picture, settings, dots, runs, patience: Patience.new(settings, dots.size) }
 }
 
 // Swaps in another picture, and keeps the dots as Drawing.new does. They have their new shares at
@@ -111,16 +110,7 @@ pub fn Drawing.set_picture(edit self, take picture: Picture) fails PinOutsideMas
   if picture == @picture { return }
 
   var next = Drawing.new(picture, @settings, from: @dots)
-
-  // Dots that ran out of patience would set off again if they got more, though nothing near them
-  // has changed. So only those around the change get it.
-  if @is_winding_down.has(true) and next.dots.size == @dots.size {
-    is_near = near_change(self, next)
-    for index, was_winding_down in @is_winding_down {
-      if was_winding_down and not is_near[index] { next.is_winding_down[index] = true }
-    }
-  }
-
+  next.patience = @patience.after_change(@settings, next.dots.size, () => near_change(self, next))
   self = next
 }
 
@@ -156,13 +146,12 @@ pub fn Drawing.step(edit self) -> List<Fate> {
   claim @rounds == old @rounds + 1
   claim identical(@picture, old @picture) and identical(@settings, old @settings)
 
-  fates = round.plan(@picture, @settings, @dots, @runs, @is_winding_down)
+  fates = round.plan(@picture, @settings, @dots, @runs, @patience)
   proof apart_unless_empty(@picture, @dots)
   proof lawful_outcome(@picture, @settings, @dots, fates, fates.size)
   @rounds += 1
-  @is_winding_down = inherited(@is_winding_down, @dots, fates)
+  @patience = @patience.after_round(@settings, @rounds, @dots, fates)
   @dots = successors(@dots, fates)
-  if @rounds >= @settings.patience { @is_winding_down = List.filled(@dots.size, true) }
   @runs = share_out(@picture, @settings, edit @dots)
   fates
 }

@@ -40,20 +40,6 @@ pub fn successors(dots: [Dot], fates: [Fate]) -> List<Dot> {
   next
 }
 
-// Returns a flag for each of the successors, which is that of the dot that it came from.
-pub fn inherited(flags: [Bool], dots: [Dot], fates: [Fate]) -> List<Bool> {
-  var next = List<Bool>()
-  for index, flag in flags {
-    match fates[index] {
-      :stayed | :moved(_) => next.push(flag)
-      :split(points) => next.grow_by(points.size + Int(dots[index].is_pinned), flag)
-      :removed => {}
-    }
-  }
-
-  next
-}
-
 // The dots that the first count fates leave.
 pub spec fn outcome(dots: [Dot], fates: [Fate], count: Int) -> [Dot] {
   if not (0 < count <= min(dots.size, fates.size)) { return [] }

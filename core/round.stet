@@ -4,6 +4,7 @@ import ./dot { Dot }
 import ./fate { Fate, is_lawful }
 import ./moving
 import ./nearest { Run }
+import ./patience { Patience }
 import ./picture { Picture }
 import ./removing
 import ./settings { Settings }
@@ -16,7 +17,7 @@ pub fn plan(
   settings: Settings,
   dots: [Dot],
   runs: [Run],
-  is_winding_down: [Bool],
+  patience: Patience,
 ) -> List<Fate> {
   claim result.size == dots.size
   claim every index, dot in dots { is_lawful(picture, settings, dot, result[index]) }
@@ -28,14 +29,14 @@ pub fn plan(
   is_unbalanced = List.filled_by(dots.size, index => {
     dot = dots[index]
     is_overloaded(settings, dot)
-      or (is_starved(settings, dot) and (dot.share == 0 or not is_winding_down[index]))
+      or (is_starved(settings, dot) and (dot.share == 0 or patience.is_left_for(index)))
   })
 
   territories = survey(picture, runs, is_unbalanced)
   is_stray = find_strays(picture, settings, dots, runs, territories)
   var fates = List.filled(dots.size, Fate.stayed)
   for index, dot in dots {
-    if is_winding_down[index] { continue }
+    if not patience.is_left_for(index) { continue }
     mass = territories[index].mass
     if moving.destination(picture, settings, dot, mass, is_stray[index]) is some(point) {
       fates[index] = :moved(point)

@@ -33,8 +33,9 @@ pub SettingsError is Shown {
 // - tolerance is how far a dot may rest from its center, as a fraction of the width of its share.
 //   It's widened at hard edges in the picture. But with 0.02 or less, a dot rests no further away
 //   than the side of any square of cells that has nine tenths of its share.
-// - patience is how many rounds a picture gets before the drawing winds down. From then on dots
-//   only split, or go if they're empty, so that a few restless ones can't keep it going.
+// - patience is how many rounds the dots get on a picture. A dot that has run out only splits, or
+//   goes if it's empty, so that a few restless ones can't keep a drawing going. A new picture gives
+//   it more only if its own place or cells have changed, or a neighbor's.
 pub fn Settings.new(
   amount: Int,
   radius: F64 = 1.0,
