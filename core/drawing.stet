@@ -15,7 +15,7 @@ import ./stops {
   BadIncrement, PinBetweenStops, check_pins_on_stops, finest_increment, is_nearest_stop,
   pins_are_on_stops,
 }
-import ./territory { survey }
+import ./territory { each_border }
 import ./tooling { Tooling }
 
 pub type Drawing {
@@ -126,9 +126,9 @@ fn near_change(before: Drawing, after: Drawing) -> List<Bool> {
   }
 
   var is_near = copy is_changed
-  for territory in survey(after.picture, after.runs, in_detail: is_changed) {
-    for neighbor in territory.neighbors { is_near[neighbor] = true }
-  }
+  each_border(after.runs, (one, other) => {
+    if is_changed[one] or is_changed[other] { (is_near[one], is_near[other]) = (true, true) }
+  })
 
   is_near
 }
@@ -146,7 +146,7 @@ pub fn Drawing.step(edit self) -> List<Fate> {
   claim @rounds == old @rounds + 1
   claim identical(@picture, old @picture) and identical(@settings, old @settings)
 
-  fates = round.plan(@picture, @settings, @dots, @runs, @patience)
+  fates = round.decide_fates(@picture, @settings, @dots, @runs, @patience)
   proof apart_unless_empty(@picture, @dots)
   proof lawful_outcome(@picture, @settings, @dots, fates, fates.size)
   @rounds += 1

@@ -1,18 +1,17 @@
 // Decides what one round does to each dot.
 
+import ./balancing
 import ./dot { Dot }
 import ./fate { Fate, is_lawful }
 import ./moving
 import ./nearest { Run }
 import ./patience { Patience }
 import ./picture { Picture }
-import ./removing
 import ./settings { Settings }
-import ./splitting
-import ./straying { find_strays }
-import ./territory { Territory, survey }
+import ./territory { survey }
 
-pub fn plan(
+// Each dot moves or rests, unless its share is outside the limits and it splits or goes instead.
+pub fn decide_fates(
   picture: Picture,
   settings: Settings,
   dots: [Dot],
@@ -27,85 +26,19 @@ pub fn plan(
   }
 
   is_unbalanced = List.filled_by(dots.size, index => {
-    dot = dots[index]
-    is_overloaded(settings, dot)
-      or (is_starved(settings, dot) and (dot.share == 0 or patience.is_left_for(index)))
+    balancing.is_unbalanced(settings, dots[index], patience.is_left_for(index))
   })
 
-  territories = survey(picture, runs, is_unbalanced)
-  is_stray = find_strays(picture, settings, dots, runs, territories)
-  var fates = List.filled(dots.size, Fate.stayed)
-  for index, dot in dots {
-    if not patience.is_left_for(index) { continue }
-    mass = territories[index].mass
-    if moving.destination(picture, settings, dot, mass, is_stray[index]) is some(point) {
-      fates[index] = :moved(point)
-    }
-  }
+  territories = survey(picture, runs, is_unbalanced, (index, mass) => {
+    has_patience = patience.is_left_for(index)
+    is_unbalanced[index] or moving.needs_spans(settings, dots[index], has_patience, mass)
+  })
 
-  heaviest = dots.find_max_by(dot => dot.share)
-  order = worst_first(settings, dots, is_unbalanced)
-  for done, index in order {
-    invariant if heaviest is some(at) and dots[at].share > 0 { fates[at] is not :removed }
-    invariant every at in order[..done] {
-      if dots[at].share == 0 and not dots[at].is_pinned { fates[at] is :removed }
-    }
+  var fates = List.filled_by(dots.size, index => {
+    has_patience = patience.is_left_for(index)
+    moving.move_or_rest(picture, settings, dots[index], has_patience, territories[index])
+  })
 
-    if should_wait(settings, dots[index], territories[index], fates) { continue }
-    if remedy(picture, settings, dots, index, territories[index]) is some(fate) {
-      // However little there is, some dot has to stay and hold it.
-      if fate is :removed and index == heaviest and dots[index].share > 0 { continue }
-      fates[index] = fate
-    }
-  }
-
+  balancing.rebalance(picture, settings, dots, territories, is_unbalanced, edit fates)
   fates
-}
-
-// A neighbor's split or removal may be enough for this dot too. If a whole patch acted at once, it
-// would overshoot and leave a clump or a hole. That can't happen to a dot that's empty or worth
-// two.
-fn should_wait(settings: Settings, dot: Dot, territory: Territory, fates: [Fate]) -> Bool {
-  if dot.share == 0 or dot.share / 2 >= settings.amount { return false }
-  territory.neighbors.any(neighbor => fates[neighbor] is :split(_) | :removed)
-}
-
-// Returns the split or the removal that a dot needs, if it can have it.
-fn remedy(
-  picture: Picture,
-  settings: Settings,
-  dots: [Dot],
-  index: Int,
-  territory: Territory,
-) -> Fate? {
-  claim if result is some(fate) { is_lawful(picture, settings, dots[index], fate) }
-
-  dot = dots[index]
-  if is_overloaded(settings, dot) {
-    :split(try splitting.offspring(picture, settings, dot, territory.spans))
-  } else if is_starved(settings, dot)
-      and (dot.share == 0 or removing.can_be_absorbed(picture, settings, dots, territory)) {
-    :removed
-  } else {
-    none
-  }
-}
-
-fn is_overloaded(settings: Settings, dot: Dot) -> Bool { dot.share > settings.upper }
-
-fn is_starved(settings: Settings, dot: Dot) -> Bool {
-  dot.share < settings.lower and not dot.is_pinned
-}
-
-// Returns the indexes of the chosen dots, starting with those furthest from the amount.
-fn worst_first(settings: Settings, dots: [Dot], is_chosen: [Bool]) -> List<Int> {
-  claim every index in result { 0 <= index < dots.size }
-  claim every index in 0..dots.size {
-    if is_chosen[index] { result.has(index) }
-  }
-
-  List
-    .filled_by(dots.size, index => index)
-    .filter(index => is_chosen[index])
-    .sorted_by(index => -(dots[index].share - settings.amount).abs())
 }

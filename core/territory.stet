@@ -8,25 +8,34 @@ import ./picture { Picture, Span }
 // touch its own. Most dots need neither, so they're only filled in on request.
 pub data Territory { mass: Mass = Mass {}, spans: List<Span> = [], neighbors: List<Int> = [] }
 
-// Returns a territory for each item of in_detail.
-pub fn survey(picture: Picture, runs: [Run], in_detail: [Bool]) -> List<Territory> {
-  var territories = List.filled(in_detail.size, Territory {})
+// Returns a territory for each item of needs_neighbors. Whether a dot needs spans may depend on its
+// mass.
+pub fn survey(
+  picture: Picture,
+  runs: [Run],
+  needs_neighbors: [Bool],
+  needs_spans: fn(Int, Mass) -> Bool,
+) -> List<Territory> {
+  var territories = List.filled(needs_neighbors.size, Territory {})
+  for run in runs { territories[run.dot].mass.add(picture.mass(run.span)) }
+
+  gets_spans = List.filled_by(territories.size, dot => needs_spans(dot, territories[dot].mass))
   for run in runs {
-    edit territory = territories[run.dot]
-    territory.mass.add(picture.mass(run.span))
-    if in_detail[run.dot] and picture.trimmed(run.span) is some(span) { territory.spans.push(span) }
+    if gets_spans[run.dot] and picture.trimmed(run.span) is some(span) {
+      territories[run.dot].spans.push(span)
+    }
   }
 
   each_border(runs, (one, other) => {
-    if in_detail[one] { territories[one].neighbors.push_unique(other) }
-    if in_detail[other] { territories[other].neighbors.push_unique(one) }
+    if needs_neighbors[one] { territories[one].neighbors.push_unique(other) }
+    if needs_neighbors[other] { territories[other].neighbors.push_unique(one) }
   })
 
   territories
 }
 
 // Visits the dots of every two runs that lie side by side or one above the other.
-fn each_border(runs: [Run], visit: fn(Int, Int)) {
+pub fn each_border(runs: [Run], visit: fn(Int, Int)) {
   var above = 0
   for at, run in runs {
     if run.span.start > 0 { visit(runs[at - 1].dot, run.dot) }

@@ -18,6 +18,7 @@ test "dots are neighbors when their cells share an edge" (seed: u32) {
   expected = List.filled_by(dots.size, dot => plain.neighbors(width, owners, dot))
 
   picture = Picture.unmasked(width, height, List.filled(width * height, 1))
-  territories = survey(picture, nearest.assign(width, height, dots), dots.map(_ => true))
+  runs = nearest.assign(width, height, dots)
+  territories = survey(picture, runs, dots.map(_ => true), (_, _) => true)
   expect territories.map(territory => Set.of(territory.neighbors)) == expected
 }

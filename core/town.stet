@@ -1,50 +1,35 @@
-// Finds the dots that are too far from a town that makes up most of their share.
+// Says whether a dot is too far from a town that makes up most of its share.
 //
 // The tolerance goes by the width of a whole share, however faint most of it is. So if nine tenths
 // of the share lie within a square of cells, a dot also has to be within that square's side of its
 // center.
 
-import ./dot { Dot }
 import ./mass { Mass }
-import ./nearest { Run }
 import ./picture { Picture, Span }
-import ./point { distance }
 import ./settings { Settings, default_tolerance }
 import ./territory { Territory }
 
 // A center is rounded, so the exact one may be up to this many cells further away.
 const center_error = 0.01
 
-// Marks each dot that mustn't rest where it is, even if that's within the tolerance.
-pub fn find_strays(
+// The dot is off_center cells from its center. The spans are only read if it may be too far.
+pub fn is_too_far(
   picture: Picture,
   settings: Settings,
-  dots: [Dot],
-  runs: [Run],
-  territories: [Territory],
-) -> List<Bool> {
-  if settings.tolerance > default_tolerance { return List.filled(dots.size, false) }
-
-  is_suspect = List.filled_by(dots.size, index => {
-    mass = territories[index].mass
-    mass.weight > 0 and distance_from_center(dots[index], mass) > rough_side(mass)
-  })
-
-  var spans = List.filled(dots.size, List<Span>())
-  for run in runs {
-    if is_suspect[run.dot] { spans[run.dot].push(run.span) }
-  }
-
-  List.filled_by(dots.size, index => {
-    is_suspect[index]
-      and distance_from_center(dots[index], territories[index].mass)
-        > F64(core_side(picture, spans[index]))
-  })
+  territory: Territory,
+  off_center: F64,
+) -> Bool {
+  may_be_too_far(settings, territory.mass, off_center)
+    and off_center + center_error > F64(core_side(picture, territory.spans))
 }
 
-fn distance_from_center(dot: Dot, mass: Mass) -> F64 {
-  distance(dot.point, mass.center() else panic("the share has density")) + center_error
+pub fn may_be_too_far(settings: Settings, mass: Mass, off_center: F64) -> Bool {
+  holds_dots_to_towns(settings) and off_center + center_error > rough_side(mass)
 }
+
+// The rule is there so that a map comes out right for a user who hasn't chosen a tolerance, or has
+// chosen a finer one. One who raises it has asked for dots that rest further off, and gets them.
+fn holds_dots_to_towns(settings: Settings) -> Bool { settings.tolerance <= default_tolerance }
 
 // Returns a side that no square with nine tenths of the weight can be shorter than, since n cells
 // weigh at most the root of n times the sum of their squares. It's quick, and clears most dots. But
