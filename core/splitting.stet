@@ -20,8 +20,8 @@ type Axis { across: Int, down: Int } where across > 0
 
 const steepest_slope = 64
 
-// Returns the new dots, apart from a pin, which stands in for the one nearest to it. Returns none
-// if the share is all in one cell, unless a pin holds it from outside. That cell then gets a dot.
+// Returns the new dots, or none if a split wouldn't add any. A pin stays, and may keep one piece of
+// its share in place of a new dot.
 pub fn offspring(picture: Picture, settings: Settings, dot: Dot, spans: [Span]) -> List<Point>? {
   claim if result is some(found) {
     found.size > 0 and every point in found { picture.contains(point) }
@@ -30,8 +30,24 @@ pub fn offspring(picture: Picture, settings: Settings, dot: Dot, spans: [Span]) 
   // Seeding by position makes a round depend on nothing but the dots that it starts from.
   var rng = random.stream(dot.point.x.units, dot.point.y.units)
   count = max(2, part_of(dot.share, 1, settings.amount))
+  var points = divide(picture, Piece { spans, count }, edit rng)
+  if dot.is_pinned and kept_by_pin(dot.point, points) is some(at) { _ = points.remove(at) }
+  if points.size + Int(dot.is_pinned) >= 2 { points } else { none }
+}
+
+// Returns the piece that a pin keeps, which is the nearest. But a share that can't be divided is a
+// town of one cell, and would be drawn in the wrong place unless the pin stands in that cell.
+fn kept_by_pin(pin: Point, points: [Point]) -> Int? {
+  if points is [town] and town != Point.of_cell(pin.column(), pin.row()) { return none }
+  points.find_min_by(point => squared_distance(point, pin))
+}
+
+// Returns a place for each dot that the cells should get, or fewer if the cells run out.
+fn divide(picture: Picture, take whole: Piece, edit rng: Rng) -> List<Point> {
+  claim every point in result { picture.contains(point) }
+
   var points = List<Point>()
-  var pieces: List<Piece> = [Piece { spans, count }]
+  var pieces: List<Piece> = [whole]
   while pieces.pop() is some(piece) {
     if halve(picture, piece, edit rng) is some((low, high)) {
       pieces.push(high)
@@ -39,15 +55,6 @@ pub fn offspring(picture: Picture, settings: Settings, dot: Dot, spans: [Span]) 
     } else {
       points.push(place(picture, piece.spans))
     }
-  }
-
-  if points.size < 2 {
-    own_cell = Point.of_cell(dot.point.column(), dot.point.row())
-    return if dot.is_pinned and points[0] != own_cell { points } else { none }
-  }
-
-  if dot.is_pinned and points.find_min_by(point => squared_distance(point, dot.point)) is some(at) {
-    _ = points.remove(at)
   }
 
   points
