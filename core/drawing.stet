@@ -1,5 +1,7 @@
 // A picture, and the dots that share it out.
 
+part drawing_proof
+
 import ./cutting { PinDoesNotFit, pins_fit }
 import ./dot { Dot, only_pins_coincide, pins, same_places }
 import ./fate { Fate, is_lawful, lawful_outcome, outcome, successors }
@@ -10,7 +12,7 @@ import ./plan { Plan, make_plan }
 import ./point { Cells, Point }
 import ./round
 import ./settings { Settings }
-import ./share { apart_unless_empty, due, due_along, due_by_places, is_shared_out }
+import ./share { apart_unless_empty, are_sized, is_shared_out, share_out }
 import ./stops {
   BadIncrement, PinBetweenStops, check_pins_on_stops, finest_increment, is_nearest_stop,
   pins_are_on_stops,
@@ -43,27 +45,6 @@ pub data PinOutsideMask { index: Int, point: Point }
 pub PinOutsideMask is Shown {
   fn text(self) -> Text {
     "the dot that's pinned at ({@point.x}, {@point.y}) is outside the mask"
-  }
-}
-
-spec fn are_sized(settings: Settings, dots: [Dot]) -> Bool {
-  every dot in dots {
-    identical(dot.radius, settings.radius_for(dot.share, dot.is_pinned))
-  }
-}
-
-// Says that no given dot is lost or added to, unless the mask has no room for any. If none was
-// given, one dot holds whatever there is.
-spec fn carries_over(picture: Picture, given: [Dot], dots: [Dot]) -> Bool {
-  if given.is_empty() { return dots.size == Int(picture.total() > 0) }
-  picture.mask.is_empty() or keeps_each(picture, given, dots)
-}
-
-// Says that these are the given dots in order, and that only those outside the mask have moved.
-spec fn keeps_each(picture: Picture, given: [Dot], dots: [Dot]) -> Bool {
-  dots.size == given.size and every at, dot in given {
-    dots[at].is_pinned == dot.is_pinned
-      and (dots[at].point == dot.point or not picture.contains(dot.point))
   }
 }
 
@@ -240,25 +221,6 @@ pub fn Drawing.rounded_cutting_plan(self, tooling: Tooling, increment: Cells) ->
   rounded
 }
 
-// Runs step on a copy, so that a claim can call it. To a proof, it's none if step doesn't return.
-fn stepped(drawing: Drawing) -> (Drawing, List<Fate>)? {
-  var next = copy drawing
-  fates = next.step()
-  (next, fates)
-}
-
-spec fn after_rounds(start: Drawing, count: Int) -> Drawing? {
-  if count <= 0 { return start }
-  (try stepped(try after_rounds(start, count - 1))).0
-}
-
-// Says that every dot stays in the round that follows the first count.
-spec fn is_still(start: Drawing, count: Int) -> Bool {
-  after_rounds(start, count) is some(drawing)
-    and stepped(drawing) is some((_, fates))
-    and every fate in fates { fate is :stayed }
-}
-
 fn fitted_to_mask(picture: Picture, dots: [Dot]) -> List<Dot> fails PinOutsideMask {
   claim fails == dots.any(dot => dot.is_pinned and not picture.contains(dot.point))
   claim if succeeds { pins(result) == pins(dots) }
@@ -279,44 +241,4 @@ fn fitted_to_mask(picture: Picture, dots: [Dot]) -> List<Dot> fails PinOutsideMa
   }
 
   fitted
-}
-
-// Gives each dot the density of the cells that are nearest to it, and a size to match.
-fn share_out(picture: Picture, settings: Settings, edit dots: List<Dot>) -> List<Run> {
-  proved require not dots.is_empty() or picture.total() == 0
-  proved require every dot in dots { picture.contains(dot.point) }
-  claim dots.sum(dot => dot.share) == picture.total()
-  claim is_shared_out(picture, dots) and every dot in dots { dot.share >= 0 }
-  claim are_sized(settings, dots)
-  claim same_places(dots, old dots) and pins(dots) == pins(old dots)
-
-  if dots.is_empty() { return [] }
-
-  runs = nearest.assign(picture.width, picture.height, dots)
-  var shares = List.filled(dots.size, 0)
-  for at, run in runs {
-    invariant shares.sum() == picture.weight_before(nearest.reach(runs, picture.width, at))
-    invariant every dot, share in shares {
-      share == due(picture, dots, dot, nearest.reach(runs, picture.width, at))
-    }
-
-    shares[run.dot] += picture.weight(run.span)
-    prove every dot, share in shares {
-      share == due(picture, dots, dot, nearest.reach(runs, picture.width, at + 1))
-    } by {
-      due_along(picture, dots, run, dot)
-    }
-  }
-
-  for index, edit dot in dots {
-    dot.share = shares[index]
-    dot.radius = settings.radius_for(dot.share, dot.is_pinned)
-  }
-
-  spec cell_count = picture.width * picture.height
-  prove every index, dot in dots { dot.share == due(picture, dots, index, cell_count) } by {
-    due_by_places(picture, dots, old dots, index, cell_count)
-  }
-
-  runs
 }

@@ -1,8 +1,11 @@
-// What a dot's share has to be, cell by cell. Only proofs use this.
+// Gives each dot its share of a picture.
 
-import ./dot { Dot, only_pins_coincide, same_places }
+part share_proof
+
+import ./dot { Dot, only_pins_coincide, pins, same_places }
 import ./nearest { Run, is_nearest }
 import ./picture { Picture }
+import ./settings { Settings }
 
 // Says that each dot holds the density of the cells that are nearest to it.
 pub spec fn is_shared_out(picture: Picture, dots: [Dot]) -> Bool {
@@ -12,7 +15,7 @@ pub spec fn is_shared_out(picture: Picture, dots: [Dot]) -> Bool {
 }
 
 // What a dot should get from the first count cells.
-pub spec fn due(picture: Picture, dots: [Dot], dot: Int, count: Int) -> Int {
+spec fn due(picture: Picture, dots: [Dot], dot: Int, count: Int) -> Int {
   claim result >= 0
 
   if count <= 0 or picture.width == 0 { return 0 }
@@ -21,59 +24,48 @@ pub spec fn due(picture: Picture, dots: [Dot], dot: Int, count: Int) -> Int {
   due(picture, dots, dot, cell) + if is_own { picture.density(cell) } else { 0 }
 }
 
-// A run's weight is due to its own dot, and to no other.
-pub proof fn due_along(picture: Picture, dots: [Dot], run: Run, dot: Int) {
-  require 0 <= run.span.row, 0 <= run.span.start <= run.span.end <= picture.width
-  require every column in run.span.start..run.span.end {
-    is_nearest(dots, run.dot, column, run.span.row)
-  }
-
-  require run.span.row * picture.width + run.span.end <= picture.width * picture.height
-
-  spec start = run.span.row * picture.width + run.span.start
-  spec end = run.span.row * picture.width + run.span.end
-  claim due(picture, dots, dot, end) - due(picture, dots, dot, start)
-    == if dot == run.dot { picture.weight_before(end) - picture.weight_before(start) } else { 0 }
-
-  prove every cell in start..end {
-    is_nearest(dots, dot, cell % picture.width, cell / picture.width) == (dot == run.dot)
-  }
-
-  prove every cell in start..end + 1 {
-    due(picture, dots, dot, cell) - due(picture, dots, dot, start)
-      == if dot == run.dot { picture.weight_before(cell) - picture.weight_before(start) } else { 0 }
+pub spec fn are_sized(settings: Settings, dots: [Dot]) -> Bool {
+  every dot in dots {
+    identical(dot.radius, settings.radius_for(dot.share, dot.is_pinned))
   }
 }
 
-// What's due doesn't depend on the shares and sizes that the dots have.
-pub proof fn due_by_places(picture: Picture, dots: [Dot], others: [Dot], dot: Int, count: Int) {
-  require same_places(dots, others)
-  claim due(picture, dots, dot, count) == due(picture, others, dot, count)
+// Gives each dot the density of the cells that are nearest to it, and a size to match.
+pub fn share_out(picture: Picture, settings: Settings, edit dots: List<Dot>) -> List<Run> {
+  proved require not dots.is_empty() or picture.total() == 0
+  proved require every dot in dots { picture.contains(dot.point) }
+  claim dots.sum(dot => dot.share) == picture.total()
+  claim is_shared_out(picture, dots) and every dot in dots { dot.share >= 0 }
+  claim are_sized(settings, dots)
+  claim same_places(dots, old dots) and pins(dots) == pins(old dots)
 
-  if count > 0 { due_by_places(picture, dots, others, dot, count - 1) }
-}
+  if dots.is_empty() { return [] }
 
-// Of two dots in one place, a free one gets nothing if the other is pinned or comes first.
-proof fn nothing_due(picture: Picture, dots: [Dot], dot: Int, other: Int, count: Int) {
-  require 0 <= dot < dots.size, 0 <= other < dots.size, dots[dot].point == dots[other].point
-  require not dots[dot].is_pinned, dots[other].is_pinned or other < dot
-  claim due(picture, dots, dot, count) == 0
-
-  if count > 0 { nothing_due(picture, dots, dot, other, count - 1) }
-}
-
-// So a free dot that holds something has its place to itself, unless an empty one is there too.
-pub proof fn apart_unless_empty(picture: Picture, dots: [Dot]) {
-  require is_shared_out(picture, dots)
-  claim only_pins_coincide(dots) or any dot in dots { dot.share == 0 and not dot.is_pinned }
-
-  prove every at, dot in dots {
-    every other_at, other in dots {
-      if not dot.is_pinned and other.point == dot.point and (other.is_pinned or other_at < at) {
-        dot.share == 0
-      }
+  runs = nearest.assign(picture.width, picture.height, dots)
+  var shares = List.filled(dots.size, 0)
+  for at, run in runs {
+    invariant shares.sum() == picture.weight_before(nearest.reach(runs, picture.width, at))
+    invariant every dot, share in shares {
+      share == due(picture, dots, dot, nearest.reach(runs, picture.width, at))
     }
-  } by {
-    nothing_due(picture, dots, at, other_at, picture.width * picture.height)
+
+    shares[run.dot] += picture.weight(run.span)
+    prove every dot, share in shares {
+      share == due(picture, dots, dot, nearest.reach(runs, picture.width, at + 1))
+    } by {
+      due_along(picture, dots, run, dot)
+    }
   }
+
+  for index, edit dot in dots {
+    dot.share = shares[index]
+    dot.radius = settings.radius_for(dot.share, dot.is_pinned)
+  }
+
+  spec cell_count = picture.width * picture.height
+  prove every index, dot in dots { dot.share == due(picture, dots, index, cell_count) } by {
+    due_by_places(picture, dots, old dots, index, cell_count)
+  }
+
+  runs
 }
