@@ -12,47 +12,50 @@ pub spec fn stays_inside(mask: Mask, point: Point, radius: Int) -> Bool {
   every row: Int { clears_row(mask, point, radius, row) }
 }
 
-// Returns the radius of the largest disc around the point that stays inside the mask, or limit if
-// that's less. Once it knows that the answer is below least, it returns any radius that is.
-pub fn clearance(mask: Mask, all_rows: Band, point: Point, least: Int, limit: Int) -> Int {
-  require least >= 0, limit >= 0
+// Returns the radius of the largest hole at the point that keeps the margin, up to the one that's
+// wanted. It's 0 or less if there's none.
+pub fn largest_hole(mask: Mask, all_rows: Band, point: Point, margin: Int, wanted: Int) -> Int {
   proved require all_rows.is_all_of(mask) and point.row() < mask.height
-  claim 0 <= result <= limit
-  claim every reach in least..limit + 1 { stays_inside(mask, point, reach) == (reach <= result) }
+  proved require margin >= 0 and wanted >= 0
+  claim result <= wanted
+  claim every radius in 1..wanted + 1 {
+    stays_inside(mask, point, radius + margin) == (radius <= result)
+  }
+
+  proof no_wider_than_a_grid(mask, point, wanted + margin)
+  clearance(mask, all_rows, point, margin, enough: wanted.saturating_add(margin)) - margin
+}
+
+// Returns the radius of the largest disc around the point that stays inside the mask, or enough if
+// that's less. Below the margin no hole fits, so the search stops there, with any such radius.
+fn clearance(mask: Mask, all_rows: Band, point: Point, margin: Int, enough: Int) -> Int {
+  require margin >= 0, enough >= 0
+  proved require all_rows.is_all_of(mask) and point.row() < mask.height
+  claim 0 <= result <= enough
+  claim every reach in margin..enough + 1 { stays_inside(mask, point, reach) == (reach <= result) }
 
   // The point's own row and those beyond the grid often leave the bands nothing to do.
-  var radius = min(limit, max_side * units_per_cell)
-  proof no_wider_than_a_grid(mask, point)
+  var radius = min(enough, max_side * units_per_cell)
+  proof no_wider_than_a_grid(mask, point, enough)
   radius = narrowed(mask, point, point.row(), radius)
   radius = narrowed(mask, point, -1, radius)
   radius = narrowed(mask, point, mask.height, radius)
-  prove every reach in 0..radius + 1 {
-    every row: Int {
-      0 <= row < mask.height or clears_row(mask, point, reach, row)
-    }
-  } by {
-    outer_rows_are_clear(mask, point, reach, row)
-  }
-
-  narrowed_by_band(mask, point, all_rows, least, radius)
+  proof outer_rows_are_clear(mask, point, radius)
+  narrowed_by_band(mask, point, all_rows, margin, radius)
 }
 
-// Shrinks a disc until it's clear of a band's cells that are outside the mask, or is below least.
-fn narrowed_by_band(mask: Mask, point: Point, band: Band, least: Int, radius: Int) -> Int {
-  proved require band.is_true_to(mask) and least >= 0 and radius >= 0
+// Shrinks a disc until it's clear of a band's cells that are outside the mask, or is below the
+// margin.
+fn narrowed_by_band(mask: Mask, point: Point, band: Band, margin: Int, radius: Int) -> Int {
+  proved require band.is_true_to(mask) and margin >= 0 and radius >= 0
   claim 0 <= result <= radius
-  claim every reach in least..radius + 1 {
+  claim every reach in margin..radius + 1 {
     clears_rows(mask, point, reach, band.top, band.bottom) == (reach <= result)
   }
 
-  if radius < least { return radius }
+  if radius < margin { return radius }
   if radius * radius <= squared_room(point, band) {
-    prove every reach in least..radius + 1 {
-      every row in band.top..band.bottom { clears_row(mask, point, reach, row) }
-    } by {
-      room_is_clear(mask, point, band, reach, row)
-    }
-
+    proof room_is_clear(mask, point, band, radius)
     return radius
   }
 
@@ -61,8 +64,8 @@ fn narrowed_by_band(mask: Mask, point: Point, band: Band, least: Int, radius: In
 
   // The half with less room goes first, since the disc may then pass over the other.
   first = Int(squared_room(point, lower) < squared_room(point, upper))
-  halfway = narrowed_by_band(mask, point, band.halves[first], least, radius)
-  narrowed_by_band(mask, point, band.halves[1 - first], least, halfway)
+  halfway = narrowed_by_band(mask, point, band.halves[first], margin, radius)
+  narrowed_by_band(mask, point, band.halves[1 - first], margin, halfway)
 }
 
 // Returns the square of a distance within which all of a band's cells are inside the mask.

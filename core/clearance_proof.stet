@@ -24,11 +24,11 @@ spec fn clears_rows(mask: Mask, point: Point, radius: Int, top: Int, bottom: Int
   every row in top..bottom { clears_row(mask, point, radius, row) }
 }
 
-pub proof fn no_wider_than_a_grid(mask: Mask, point: Point) {
-  claim every radius: Int {
-    radius < max_side * units_per_cell or not stays_inside(mask, point, radius)
+proof fn no_wider_than_a_grid(mask: Mask, point: Point, most: Int) {
+  claim every radius in max_side * units_per_cell..most + 1 {
+    not stays_inside(mask, point, radius)
   } by {
-    prove radius < max_side * units_per_cell or not clears_cell(point, radius, -1, point.row())
+    prove not clears_cell(point, radius, -1, point.row())
   }
 }
 
@@ -41,7 +41,20 @@ proof fn far_rows_are_clear(mask: Mask, point: Point) {
 }
 
 // A disc that's clear of the first row beyond each end of the grid is clear of the rest.
-proof fn outer_rows_are_clear(mask: Mask, point: Point, radius: Int, row: Int) {
+proof fn outer_rows_are_clear(mask: Mask, point: Point, most: Int) {
+  require point.row() < mask.height
+  claim every radius in 0..most + 1 {
+    every row: Int {
+      if clears_row(mask, point, radius, -1) and clears_row(mask, point, radius, mask.height) {
+        0 <= row < mask.height or clears_row(mask, point, radius, row)
+      }
+    }
+  } by {
+    outer_row_is_clear(mask, point, radius, row)
+  }
+}
+
+proof fn outer_row_is_clear(mask: Mask, point: Point, radius: Int, row: Int) {
   require point.row() < mask.height
   claim if clears_row(mask, point, radius, -1) and clears_row(mask, point, radius, mask.height) {
     0 <= row < mask.height or clears_row(mask, point, radius, row)
@@ -55,7 +68,17 @@ proof fn outer_rows_are_clear(mask: Mask, point: Point, radius: Int, row: Int) {
   }
 }
 
-proof fn room_is_clear(mask: Mask, point: Point, band: Band, radius: Int, row: Int) {
+// A disc that's within a band's room is clear of all its rows, and so is any smaller one.
+proof fn room_is_clear(mask: Mask, point: Point, band: Band, most: Int) {
+  require band.is_true_to(mask), most * most <= squared_room(point, band)
+  claim every radius in 0..most + 1 {
+    every row in band.top..band.bottom { clears_row(mask, point, radius, row) }
+  } by {
+    room_is_clear_of_row(mask, point, band, radius, row)
+  }
+}
+
+proof fn room_is_clear_of_row(mask: Mask, point: Point, band: Band, radius: Int, row: Int) {
   require band.is_true_to(mask), band.top <= row < band.bottom
   require radius * radius <= squared_room(point, band)
   claim clears_row(mask, point, radius, row)

@@ -4,7 +4,7 @@ part cutting_proof
 
 import json { Json }
 import ./band { Band }
-import ./clearance { clearance, no_wider_than_a_grid, stays_inside }
+import ./clearance { largest_hole, stays_inside }
 import ./dot { Dot }
 import ./mask { Mask }
 import ./point { Cells, Point }
@@ -87,9 +87,7 @@ fn limit_of(mask: Mask, all_rows: Band, place: Point?, wanted: Cells?, margin: C
 
   radius = wanted else return 0
   point = place else return 0
-  proof no_wider_than_a_grid(mask, point)
-  limit = radius.units.saturating_add(margin.units)
-  Cells.units(clearance(mask, all_rows, point, least: margin.units, limit: limit)) - margin
+  Cells.units(largest_hole(mask, all_rows, point, margin.units, radius.units))
 }
 
 // Returns the radius, in hundredths, of a hole with the mean area that these limits allow.

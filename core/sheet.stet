@@ -3,7 +3,8 @@
 //
 // The sheet is divided into square tiles, and a hole is listed in each one that the square around
 // it touches. So a new hole is only compared with those near it, however large some others are.
-// If there are many more tiles than places, tiles that are far apart share a list.
+// There may be many more tiles than holes, so the lists are kept in a smaller grid of buckets, and
+// tiles that are far apart share a bucket.
 
 part sheet_proof
 
@@ -17,8 +18,9 @@ pub type Sheet {
   width: Int,
   height: Int,
   tile_side: Int,
-  // The indexes of the holes in each tile, by row and then by column. Both wrap around.
-  tiles: List<List<List<Int>>>,
+  // The indexes of the holes in each bucket, by row and then by column. A tile's row and column
+  // wrap around to give its bucket's.
+  buckets: List<List<List<Int>>>,
 }
   claim @gap >= 0 and @tile_side > 0 and @radii.size == @places.size
   claim every radius in @radii { radius >= 0 }
@@ -27,7 +29,7 @@ pub type Sheet {
   claim every index: Int {
     every column: Int {
       every row: Int {
-        if lists(@tiles, column, row, index) {
+        if lists(@buckets, column, row, index) {
           @has_hole(index)
         } else {
           not @touches(index, column, row)
@@ -74,20 +76,34 @@ pub fn Sheet.new(
   claim every radius in result.radii { radius == 0 }
 
   // Its memory follows the number of places, whatever the size and shape of the grid.
-  claim every row in result.tiles { result.tiles.size * row.size <= 3 * (result.places.size + 1) }
+  claim every row in result.buckets {
+    result.buckets.size * row.size <= 3 * (result.places.size + 1)
+  }
 
-  // There's about one list for each place. A thin grid is one list across, so its length decides
-  // that, and not its area.
   (width, height) = (columns * units_per_cell, rows * units_per_cell)
-  count = places.size + 1
-  even_side = max((width * height / count).isqrt(), max(width, height) / count) + 1
-  proof tiles_are_few(width, height, count, even_side)
-  tiles = List.filled(height / even_side + 1, List.filled(width / even_side + 1, List<Int>()))
+  spacing = even_spacing(width, height, places.size + 1)
+  buckets = List.filled(height / spacing + 1, List.filled(width / spacing + 1, List<Int>()))
+  tile_side = tile_side_for(spacing, usual_radius, gap)
+  Sheet { gap, radii: List.filled(places.size, 0), places, width, height, tile_side, buckets }
+}
 
-  // Small holes get small tiles, since they may all be in one patch. But a wide gap mustn't have a
-  // search cover many.
-  tile_side = max(min(even_side, 4 * usual_radius + 1), gap)
-  Sheet { gap, radii: List.filled(places.size, 0), places, width, height, tile_side, tiles }
+// Returns how far apart this many holes would be if they covered the sheet evenly. A sheet gets a
+// bucket for each square of that side. On a thin one they'd be in a line, so its length decides.
+fn even_spacing(width: Int, height: Int, count: Int) -> Int {
+  proved require width >= 0 and height >= 0 and count > 0
+  claim result > 0 and (height / result + 1) * (width / result + 1) <= 3 * count
+
+  spacing = max((width * height / count).isqrt(), max(width, height) / count) + 1
+  proof buckets_are_few(width, height, count, spacing)
+  spacing
+}
+
+// The holes may all be in one patch, and so much closer than the even spacing. A tile that's two
+// holes wide still lists only a few, and each hole touches at most four. But a search reaches as
+// far as the gap, so a wide gap needs wide tiles.
+fn tile_side_for(spacing: Int, usual_radius: Size, gap: Int) -> Int {
+  usual_width = 2 * usual_radius
+  max(min(spacing, 2 * usual_width + 1), gap)  // The 1 keeps a side above 0.
 }
 
 // Makes a hole at one of the places, or widens the one that's there if it's smaller. Returns false
@@ -104,20 +120,20 @@ pub fn Sheet.drill(edit self, index: Int, radius: Int) -> Bool {
   if @is_crowded(index, radius) { return false }
 
   block = @tiles_near(index, radius)
-  add_to_block(edit @tiles, block, index)
+  add_to_block(edit @buckets, block, index)
   @radii[index] = radius
   true
 }
 
-fn add_to_block(edit tiles: List<List<List<Int>>>, block: Block, index: Int) {
+fn add_to_block(edit buckets: List<List<List<Int>>>, block: Block, index: Int) {
   proved require 0 <= block.left <= block.right and 0 <= block.top <= block.bottom
-  claim adds(old tiles, tiles, index, block, block.left, block.bottom)
+  claim adds(old buckets, buckets, index, block, block.left, block.bottom)
 
   for row in block.top..block.bottom {
     for column in block.left..block.right {
-      invariant adds(old tiles, tiles, index, block, column, row)
+      invariant adds(old buckets, buckets, index, block, column, row)
 
-      edit line = tiles[row % tiles.size]
+      edit line = buckets[row % buckets.size]
       line[column % line.size].push_unique(index)
     }
   }
@@ -134,9 +150,9 @@ pub fn Sheet.is_crowded(self, index: Int, radius: Int) -> Bool {
     for column in block.left..block.right {
       invariant @clears_before(index, radius, block, column, row)
 
-      line = @tiles[row % @tiles.size]
+      line = @buckets[row % @buckets.size]
       for other in line[column % line.size] {
-        prove lists(@tiles, column, row, other)
+        prove lists(@buckets, column, row, other)
         needed = i128(radius) + i128(@gap) + i128(@radii[other])
         if other != index and squared_distance(place, @places[other]) < needed * needed {
           return true

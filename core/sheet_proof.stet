@@ -1,11 +1,11 @@
 // Why a search of the tiles near a hole finds every hole that's too close to it, and why there
-// are few lists.
+// are few buckets.
 
 part of sheet
 
-spec fn lists(tiles: [List<List<Int>>], column: Int, row: Int, index: Int) -> Bool {
-  if row < 0 or column < 0 or tiles.size == 0 { return false }
-  line = tiles[row % tiles.size]
+spec fn lists(buckets: [List<List<Int>>], column: Int, row: Int, index: Int) -> Bool {
+  if row < 0 or column < 0 or buckets.size == 0 { return false }
+  line = buckets[row % buckets.size]
   line.size > 0 and line[column % line.size].has(index)
 }
 
@@ -69,7 +69,7 @@ spec fn Sheet.clears_before(self, index: Int, radius: Int, block: Block, x: Int,
   every other: Int {
     every column: Int {
       every row: Int {
-        if lists(@tiles, column, row, other) and block.has_passed(column, row, x, y) {
+        if lists(@buckets, column, row, other) and block.has_passed(column, row, x, y) {
           @clears(index, radius, other)
         }
       }
@@ -118,7 +118,7 @@ spec fn common_tile(side: Int, at: Int, center: Int, radius: Int) -> Int {
   if side > 0 { min(max(at, center - radius), center + radius) / side } else { 0 }
 }
 
-proof fn tiles_are_few(width: Int, height: Int, count: Int, side: Int) {
+proof fn buckets_are_few(width: Int, height: Int, count: Int, side: Int) {
   require width >= 0, height >= 0, count > 0
   require side > max(width, height) / count, side * side > width * height / count
   claim (height / side + 1) * (width / side + 1) <= 3 * count

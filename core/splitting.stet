@@ -71,13 +71,13 @@ fn halve(picture: Picture, piece: Piece, edit rng: Rng) -> (Piece, Piece)? {
   // Every cut from first + 1 to last leaves some density on both sides.
   weight = piece.spans.sum(span => picture.weight(span))
   target = part_of(weight, piece.count / 2, piece.count)
-  var cut = first + 1, limit = last
-  while cut < limit {
-    tried = cut + (limit - cut) / 2
+  var cut = first + 1, end = last
+  while cut < end {
+    tried = cut + (end - cut) / 2
     if weight_before(picture, piece.spans, axis, tried) < target {
       cut = tried + 1
     } else {
-      limit = tried
+      end = tried
     }
   }
 
