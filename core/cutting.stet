@@ -4,18 +4,20 @@ part cutting_proof
 
 import json { Json }
 import ./band { Band }
-import ./clearance { largest_hole, stays_inside }
+import ./clearance { stays_inside }
 import ./dot { Dot }
 import ./mask { Mask }
 import ./point { Cells, Point }
-import ./sheet { Sheet, are_apart }
+import ./prospect { Prospect, fits_mask, usual_radius }
+import ./sheet { Disc, Sheet, are_apart }
+import ./stops { Increment, hole_place }
 import ./tooling { Tooling }
 
 // Why a dot has no hole.
 pub type Reason = too_small | at_edge | crowded | duplicate
 pub Reason is Json
 
-pub type Cut = hole(radius: Cells, wanted: Cells) | left_out(Reason)
+pub type Cut = hole(place: Point, radius: Cells, wanted: Cells) | left_out(Reason)
 
 // The index is the pin's place among all the drawing's dots. The reason is at_edge or crowded.
 pub data PinDoesNotFit { index: Int, point: Point, reason: Reason }
@@ -27,83 +29,60 @@ pub PinDoesNotFit is Shown {
   }
 }
 
-// Returns what becomes of each dot. Its place is where its hole would go, or none off the grid.
-pub fn cuts(mask: Mask, dots: [Dot], places: [Point?], tooling: Tooling) -> List<Cut>
+// A turn carries its dot's prospect. Turns jump around the dots, so looking it up would be slow.
+data Turn { index: Int, prospect: Prospect }
+
+// Returns what becomes of each dot.
+pub fn cuts(mask: Mask, dots: [Dot], tooling: Tooling, increment: Increment) -> List<Cut>
     fails PinDoesNotFit {
   proved require every dot in dots { mask.contains(dot.point) }
-  proved require are_places(mask, dots, places)
   claim succeeds == pins_fit(mask, dots, tooling)
   claim if succeeds { result.size == dots.size }
   claim if succeeds {
-    every index in 0..result.size { is_fair(mask, dots, places, tooling, result, index) }
+    every index in 0..result.size { is_fair(mask, dots, tooling, increment, result, index) }
   }
 
-  wants = dots.map(dot => tooling.wanted_by(dot))
   all_rows = Band.of(mask, 0, mask.height)
-  limits = List.filled_by(dots.size, index => {
-    limit_of(mask, all_rows, places[index], wants[index], tooling.margin)
-  })
+  prospects = dots.map(dot => Prospect.of(mask, all_rows, dot, tooling, increment))
+  proof first_pins_decide(mask, dots, tooling, increment, prospects)
 
-  proof first_pins_decide(mask, dots, places, tooling, wants, limits)
+  var sheet =
+    Sheet.new(mask.width, mask.height, dots.size, tooling.gap.units, usual_radius(prospects))
+  pins = drill_pins(edit sheet, dots, prospects, tooling.first_drill(is_pinned: true))
+  free = free_in_order(dots, prospects)
+  order = if tooling.pin_drill is none { pins + free } else { free }
+  turns = order.map(index => Turn { index, prospect: prospects[index] })
+  drill_in_turn(edit sheet, turns, tooling.drills)
 
-  // A dot without a place has a limit of 0, so its own point only fills its slot in the sheet.
-  points = List.filled_by(dots.size, index => places[index] else dots[index].point)
-  var sheet = Sheet.new(mask.width, mask.height, points, tooling.gap.units, usual_radius(limits))
-  pins = drill_pins(edit sheet, dots, limits, tooling.pin_drill else tooling.drills[0])
-
-  turns = if tooling.pin_drill is none { pins + free_turns(dots) } else { free_turns(dots) }
-  drill_in_turn(edit sheet, turns, limits, tooling.drills)
-
-  all = List.filled_by(dots.size, index => {
-    cut_of(dots[index], wants[index], limits[index], sheet.radii[index], tooling)
-  })
-
-  prove is_finished(sheet, dots, places, tooling, limits)
-  prove every index in 0..dots.size { is_fair(mask, dots, places, tooling, all, index) } by {
-    finished_is_fair(mask, dots, places, tooling, wants, limits, sheet, all, index)
+  all = List.filled_by(
+    dots.size,
+    index => cut_of(dots[index], prospects[index], sheet.holes[index]),
+  )
+  prove is_finished(sheet, dots, tooling, prospects)
+  prove every index in 0..dots.size { is_fair(mask, dots, tooling, increment, all, index) } by {
+    finished_is_fair(mask, dots, tooling, increment, prospects, sheet, all, index)
   }
 
   all
 }
 
-// Reads off what became of a dot from the radius that it's left with, which is 0 if it has no hole.
-fn cut_of(dot: Dot, want: Cells?, limit: Cells, radius: Int, tooling: Tooling) -> Cut {
-  wanted = want else return :left_out(:too_small)
-  if radius > 0 { return :hole(Cells.units(radius), wanted) }
-  if dot.is_pinned { return :left_out(:duplicate) }
-  :left_out(if limit < tooling.drills[0] { :at_edge } else { :crowded })
-}
-
-// Returns the largest radius that keeps the margin and is no more than the dot wants. It's 0 or
-// less if there's none.
-fn limit_of(mask: Mask, all_rows: Band, place: Point?, wanted: Cells?, margin: Cells) -> Cells {
-  proved require all_rows.is_all_of(mask)
-  proved require if place is some(point) { point.row() < mask.height }
-  proved require margin >= 0 and (wanted else 0) >= 0
-  claim result <= (wanted else 0)
-  claim every radius in 1..(wanted else 0).units + 1 {
-    fits_mask(mask, place, radius + margin.units) == (radius <= result.units)
+// Reads off what became of a dot from the hole that it's left with.
+fn cut_of(dot: Dot, prospect: Prospect, hole: Disc?) -> Cut {
+  match prospect {
+    :too_small => :left_out(:too_small)
+    :at_edge => :left_out(:at_edge)
+    :fits(place, wanted, _) if hole is some(disc) => :hole(place, Cells.units(disc.radius), wanted)
+    :fits(_, _, _) => :left_out(if dot.is_pinned { :duplicate } else { :crowded })
   }
-
-  radius = wanted else return 0
-  point = place else return 0
-  Cells.units(largest_hole(mask, all_rows, point, margin.units, radius.units))
-}
-
-// Returns the radius, in hundredths, of a hole with the mean area that these limits allow.
-fn usual_radius(limits: [Cells]) -> Size {
-  if limits.is_empty() { return 0 }
-  Int(limits.sum(limit => i128(max(limit.units, 0).pow(2))) / limits.size).isqrt()
 }
 
 // Gives a hole to the first pin in each place, and returns those pins in order.
-fn drill_pins(edit sheet: Sheet, dots: [Dot], limits: [Cells], drill: Cells) -> List<Int>
+fn drill_pins(edit sheet: Sheet, dots: [Dot], prospects: [Prospect], drill: Cells) -> List<Int>
     fails PinDoesNotFit {
-  proved require drill > 0 and limits.size == dots.size and sheet.places.size == dots.size
-  proved require every index, dot in dots { not dot.is_pinned or sheet.places[index] == dot.point }
-  proved require every radius in sheet.radii { radius == 0 }
-  claim sheet.gap == old sheet.gap and sheet.places == old sheet.places
-  claim succeeds == first_pins_fit(dots, limits, drill, sheet.gap, dots.size)
+  proved require drill > 0 and prospects.size == dots.size and is_as_allowed(sheet, prospects)
+  proved require pins_are_in_place(dots, prospects) and every hole in sheet.holes { hole is none }
+  claim sheet.keeps_holes_of(old sheet)
+  claim succeeds == first_pins_fit(dots, prospects, drill, sheet.gap, dots.size)
   claim if succeeds { has_pin_holes(sheet, dots, drill, dots.size) }
   claim if succeeds {
     every index in result { is_first_pin(dots, index) }
@@ -111,7 +90,8 @@ fn drill_pins(edit sheet: Sheet, dots: [Dot], limits: [Cells], drill: Cells) -> 
 
   var pins = List<Int>(), taken = Set<Point>()
   for index, dot in dots {
-    invariant first_pins_fit(dots, limits, drill, sheet.gap, index)
+    invariant sheet.keeps_holes_of(old sheet)
+    invariant first_pins_fit(dots, prospects, drill, sheet.gap, index)
     invariant has_pin_holes(sheet, dots, drill, index)
     invariant every place: Point {
       taken.has(place) == any at in 0..index { dots[at].is_pinned and dots[at].point == place }
@@ -120,8 +100,9 @@ fn drill_pins(edit sheet: Sheet, dots: [Dot], limits: [Cells], drill: Cells) -> 
     point = dot.point
     prove is_first_pin(dots, index) == (dot.is_pinned and not taken.has(point))
     if not dot.is_pinned or taken.has(point) { continue }
-    if drill > limits[index] { fail PinDoesNotFit { index, point, reason: :at_edge } }
-    if not sheet.drill(index, drill.units) { fail PinDoesNotFit { index, point, reason: :crowded } }
+    hole = prospects[index].hole_of(drill)
+      else fail PinDoesNotFit { index, point, reason: :at_edge }
+    if not sheet.drill(index, hole) { fail PinDoesNotFit { index, point, reason: :crowded } }
     taken.add(point)
     pins.push(index)
   }
@@ -129,76 +110,102 @@ fn drill_pins(edit sheet: Sheet, dots: [Dot], limits: [Cells], drill: Cells) -> 
   pins
 }
 
-// Lists the free dots from the largest share down. A tie goes to the leftmost, the topmost and then
-// the first.
-fn free_turns(dots: [Dot]) -> List<Int> {
+// Lists the free dots that fit, from the largest share down. A tie goes to the leftmost, the
+// topmost and then the first.
+fn free_in_order(dots: [Dot], prospects: [Prospect]) -> List<Int> {
+  proved require prospects.size == dots.size
   claim every index in result { 0 <= index < dots.size and not dots[index].is_pinned }
-  claim every index, dot in dots { dot.is_pinned or result.has(index) }
-
-  var turns = List.filled_by(dots.size, index => index)
-  turns.retain(index => not dots[index].is_pinned)
-  turns.sort_by(index => (-dots[index].share, dots[index].point.x, dots[index].point.y))
-  turns
-}
-
-// Offers each drill to each dot in turn, from small to large. A dot drops out at the first drill
-// that it can't have, since there's never more room later.
-fn drill_in_turn(edit sheet: Sheet, turns: [Int], limits: [Cells], drills: [Cells]) {
-  proved require drills.size > 0 and every drill in drills { drill >= drills[0] > 0 }
-  proved require can_take_turns(sheet, turns, limits)
-  claim only_grew(old sheet, sheet, turns, limits, drills)
-  claim every index in turns { had_offer(sheet, index, limits, drills[0]) }
-
-  var growing = take_turns(edit sheet, turns, limits, drills[0])
-  spec started = sheet
-  give_head_starts(edit sheet, growing, limits, drills)
-  for drill in drills[1..] {
-    invariant every index in growing { turns.has(index) }
-
-    growing = take_turns(edit sheet, growing, limits, drill)
+  claim every index, dot in dots {
+    if not dot.is_pinned and prospects[index] is :fits(_, _, _) { result.has(index) }
   }
 
-  prove every index in turns { had_offer(sheet, index, limits, drills[0]) } by {
-    offer_stands(started, sheet, index, limits, drills[0])
+  var order = List.filled_by(dots.size, index => index)
+  order.retain(index => not dots[index].is_pinned and prospects[index] is :fits(_, _, _))
+  order.sort_by(index => (-dots[index].share, dots[index].point.x, dots[index].point.y))
+  order
+}
+
+// Gives each dot in turn the smallest drill if it has room, and then lets those holes grow.
+fn drill_in_turn(edit sheet: Sheet, turns: [Turn], drills: [Cells]) {
+  proved require drills.size > 0 and every drill in drills { drill >= drills[0] > 0 }
+  proved require every turn in turns { turn.is_on(sheet) }
+  claim only_grew(old sheet, sheet, turns, drills)
+  claim every turn in turns { had_offer(sheet, turn, drills[0]) }
+
+  drilled = start_holes(edit sheet, turns, drills[0])
+  spec started = sheet
+  grow_holes(edit sheet, drilled, drills)
+  prove every turn in turns { had_offer(sheet, turn, drills[0]) } by {
+    offer_stands(started, sheet, turn, drills[0])
   }
 }
 
 // Offers one drill to each dot in turn, and returns those that got it.
-fn take_turns(edit sheet: Sheet, turns: [Int], limits: [Cells], drill: Cells) -> List<Int> {
-  proved require drill > 0 and can_take_turns(sheet, turns, limits)
-  claim only_grew(old sheet, sheet, turns, limits, [drill])
-  claim every index in turns { had_offer(sheet, index, limits, drill) }
-  claim every index in result { turns.has(index) and drill <= limits[index] }
+fn start_holes(edit sheet: Sheet, turns: [Turn], drill: Cells) -> List<Turn> {
+  proved require drill > 0 and every turn in turns { turn.is_on(sheet) }
+  claim only_grew(old sheet, sheet, turns, [drill])
+  claim every turn in turns { had_offer(sheet, turn, drill) }
+  claim every turn in result { turns.has(turn) }
 
-  var drilled = List<Int>()
-  for at, index in turns {
+  var drilled = List<Turn>()
+  for at, turn in turns {
+    invariant only_grew(old sheet, sheet, turns, [drill])
+
     spec before = sheet
-    if drill <= limits[index] and sheet.drill(index, drill.units) { drilled.push(index) }
-    prove every done in turns[..at] { had_offer(sheet, done, limits, drill) } by {
-      offer_stands(before, sheet, done, limits, drill)
+    if offer(edit sheet, turn, drill) { drilled.push(turn) }
+    prove every done in turns[..at] { had_offer(sheet, done, drill) } by {
+      offer_stands(before, sheet, done, drill)
     }
   }
 
   drilled
 }
 
+// Offers each larger drill to each hole in turn, from small to large. A hole drops out at the first
+// drill that it can't have, since there's never more room later.
+fn grow_holes(edit sheet: Sheet, turns: [Turn], drills: [Cells]) {
+  proved require drills.size > 0 and every drill in drills { drill > 0 }
+  proved require every turn in turns { turn.is_on(sheet) }
+  claim only_grew(old sheet, sheet, turns, drills)
+
+  starts = turns.map(turn => head_start(sheet, turn, drills))
+  for at, turn in turns {
+    invariant only_grew(old sheet, sheet, turns, drills)
+
+    if not offer(edit sheet, turn, starts[at]) { panic("two head starts can't meet") }
+  }
+
+  var growing = List.filled_by(turns.size, at => at)
+  for drill in drills[1..] {
+    invariant only_grew(old sheet, sheet, turns, drills)
+
+    growing.retain(at => {
+      invariant only_grew(old sheet, sheet, turns, drills)
+
+      drill <= starts[at] or offer(edit sheet, turns[at], drill)
+    })
+  }
+}
+
 // Saves time when there are many drills, and never changes the outcome. Holes that all have the
 // smallest drill can't hinder each other until they're halfway there, so each skips to that drill.
-fn give_head_starts(edit sheet: Sheet, turns: [Int], limits: [Cells], drills: [Cells]) {
-  proved require drills.size > 0 and can_take_turns(sheet, turns, limits)
-  proved require every index in turns { drills[0] <= limits[index] }
-  claim only_grew(old sheet, sheet, turns, limits, drills)
+fn head_start(sheet: Sheet, turn: Turn, drills: [Cells]) -> Cells {
+  proved require drills.size > 0 and turn.is_on(sheet)
+  claim drills.has(result)
 
-  starts = turns.map(index => {
-    // Another hole may grow as much as this one, so this needs room to grow twice as much.
-    last = drills[1..].partition_point(drill => {
-      drill <= limits[index] and not sheet.is_crowded(index, (drill * 2 - drills[0]).units)
-    })
-
-    drills[last]
+  // Another hole may grow as much as this one, so this needs room to grow twice as much.
+  last = drills[1..].partition_point(drill => {
+    hole = turn.prospect.hole_of(drill) else return false
+    not sheet.is_crowded(turn.index, Disc { ..hole, radius: (drill * 2 - drills[0]).units })
   })
 
-  for at, index in turns {
-    if not sheet.drill(index, starts[at].units) { panic("two head starts can't meet") }
-  }
+  drills[last]
+}
+
+// Gives a dot this drill if it can have it, and says whether it could.
+fn offer(edit sheet: Sheet, turn: Turn, drill: Cells) -> Bool {
+  proved require drill > 0 and turn.is_on(sheet)
+  claim only_grew(old sheet, sheet, [turn], [drill]) and had_offer(sheet, turn, drill)
+
+  turn.prospect.hole_of(drill) is some(hole) and sheet.drill(turn.index, hole)
 }

@@ -2,21 +2,6 @@
 
 part of cutting
 
-// Says that the places are on the grid, and that each pin's is its own.
-pub spec fn are_places(mask: Mask, dots: [Dot], places: [Point?]) -> Bool {
-  places.size == dots.size and every index, dot in dots {
-    (not dot.is_pinned or places[index] == dot.point)
-      and if places[index] is some(place) {
-        place.column() < mask.width and place.row() < mask.height
-      }
-  }
-}
-
-// Says that a place is on the grid, and that a disc around it stays inside the mask.
-pub spec fn fits_mask(mask: Mask, place: Point?, radius: Int) -> Bool {
-  place is some(point) and stays_inside(mask, point, radius)
-}
-
 // The radius of the hole that a pin starts with.
 pub spec fn pin_radius(tooling: Tooling) -> Int { (tooling.pin_drill else tooling.drills[0]).units }
 
@@ -44,47 +29,44 @@ pub spec fn is_first_pin(dots: [Dot], index: Int) -> Bool {
 pub spec fn is_fair(
   mask: Mask,
   dots: [Dot],
-  places: [Point?],
   tooling: Tooling,
+  increment: Increment,
   cuts: [Cut],
   index: Int,
 ) -> Bool {
-  if not (0 <= index < dots.size and cuts.size == dots.size and places.size == dots.size) {
-    return false
-  }
+  if not (0 <= index < dots.size and cuts.size == dots.size) { return false }
 
   (dot, smallest) = (dots[index], tooling.drills[0].units)
+  place = hole_place(mask, dot, increment)
   match cuts[index] {
-    :hole(radius, wanted) => tooling.offers(radius, dot.is_pinned)
+    :hole(center, radius, wanted) => place == center
+      and tooling.offers(radius, dot.is_pinned)
       and radius <= wanted
-      and fits_mask(mask, places[index], radius.units + tooling.margin.units)
-      and keeps_gap(places, tooling, cuts, index, radius.units)
+      and stays_inside(mask, center, radius.units + tooling.margin.units)
+      and keeps_gap(center, tooling, cuts, index, radius.units)
     :left_out(:too_small) => not dot.is_pinned
     :left_out(:duplicate) => dot.is_pinned and not is_first_pin(dots, index)
     :left_out(:at_edge) =>
-      not dot.is_pinned and not fits_mask(mask, places[index], smallest + tooling.margin.units)
+      not dot.is_pinned and not fits_mask(mask, place, smallest + tooling.margin.units)
     :left_out(:crowded) => not dot.is_pinned
-      and fits_mask(mask, places[index], smallest + tooling.margin.units)
-      and not keeps_gap(places, tooling, cuts, index, smallest)
+      and place is some(center)
+      and stays_inside(mask, center, smallest + tooling.margin.units)
+      and not keeps_gap(center, tooling, cuts, index, smallest)
   }
 }
 
 pub spec fn keeps_gap(
-  places: [Point?],
+  center: Point,
   tooling: Tooling,
   cuts: [Cut],
   index: Int,
   radius: Int,
 ) -> Bool {
-  0 <= index < places.size and cuts.size == places.size and every other, cut in cuts {
-    if other != index and cut is :hole(size, _) {
-      are_places_apart(places[index], places[other], radius + tooling.gap.units + size.units)
+  every other, cut in cuts {
+    if other != index and cut is :hole(place, size, _) {
+      are_apart(center, place, radius + tooling.gap.units + size.units)
     }
   }
-}
-
-pub spec fn are_places_apart(first: Point?, second: Point?, least: Int) -> Bool {
-  first is some(a) and second is some(b) and are_apart(a, b, least)
 }
 
 // Each pin is the first in its place, or comes after one that is.
@@ -101,11 +83,35 @@ pub proof fn has_first_pin(dots: [Dot], index: Int) {
   }
 }
 
+spec fn are_true(
+  mask: Mask,
+  dots: [Dot],
+  tooling: Tooling,
+  increment: Increment,
+  prospects: [Prospect],
+) -> Bool {
+  prospects.size == dots.size and every index, prospect in prospects {
+    prospect.is_true_to(mask, dots[index], tooling, increment)
+  }
+}
+
+spec fn pins_are_in_place(dots: [Dot], prospects: [Prospect]) -> Bool {
+  prospects.size == dots.size and every index, dot in dots {
+    if dot.is_pinned and prospects[index] is :fits(place, _, _) { place == dot.point }
+  }
+}
+
 // Says that among the first count dots, the first pins in each place can all have this drill.
-spec fn first_pins_fit(dots: [Dot], limits: [Cells], drill: Cells, gap: Int, count: Int) -> Bool {
-  count <= limits.size and every index in 0..count {
+spec fn first_pins_fit(
+  dots: [Dot],
+  prospects: [Prospect],
+  drill: Cells,
+  gap: Int,
+  count: Int,
+) -> Bool {
+  count <= prospects.size and every index in 0..count {
     if is_first_pin(dots, index) {
-      drill <= limits[index] and every other in 0..index {
+      prospects[index].hole_of(drill) is not none and every other in 0..index {
         if is_first_pin(dots, other) {
           are_apart(dots[index].point, dots[other].point, 2 * drill.units + gap)
         }
@@ -116,87 +122,62 @@ spec fn first_pins_fit(dots: [Dot], limits: [Cells], drill: Cells, gap: Int, cou
 
 // Says that those pins have it, and that there are no other holes.
 spec fn has_pin_holes(sheet: Sheet, dots: [Dot], drill: Cells, count: Int) -> Bool {
-  every index, radius in sheet.radii {
-    radius == if index < count and is_first_pin(dots, index) { drill.units } else { 0 }
+  every index, hole in sheet.holes {
+    if index < count and is_first_pin(dots, index) {
+      hole is some(disc) and disc.center == dots[index].point and disc.radius == drill.units
+    } else {
+      hole is none
+    }
   }
 }
 
-spec fn can_take_turns(sheet: Sheet, turns: [Int], limits: [Cells]) -> Bool {
-  limits.size == sheet.places.size and every index in turns { 0 <= index < limits.size }
+// Says that each dot's place is on the sheet, and that any hole is one that its dot is allowed.
+spec fn is_as_allowed(sheet: Sheet, prospects: [Prospect]) -> Bool {
+  prospects.size == sheet.holes.size and every index, prospect in prospects {
+    Turn { index, prospect }.is_on(sheet)
+      and if sheet.holes[index] is some(hole) { prospect.allows(hole) }
+  }
 }
 
-// Says that only dots with a turn have changed, each to a larger drill that's within its limit.
-spec fn only_grew(
-  before: Sheet,
-  after: Sheet,
-  turns: [Int],
-  limits: [Cells],
-  drills: [Cells],
-) -> Bool {
-  after.gap == before.gap
-    and after.places == before.places
-    and limits.size == after.places.size
-    and every index, radius in after.radii {
-      radius == before.radii[index]
-        or (turns.has(index)
-          and before.radii[index] < radius <= limits[index].units
-          and drills.has(Cells.units(radius)))
-    }
+spec fn Turn.is_on(self, sheet: Sheet) -> Bool {
+  0 <= @index < sheet.holes.size and if @prospect is :fits(place, _, _) { sheet.has_place(place) }
+}
+
+// Says that only dots with a turn have changed, each to a larger drill that it's allowed.
+spec fn only_grew(before: Sheet, after: Sheet, turns: [Turn], drills: [Cells]) -> Bool {
+  after.keeps_holes_of(before) and every index, hole in after.holes {
+    hole == before.holes[index]
+      or (hole is some(disc)
+        and drills.has(Cells.units(disc.radius))
+        and any turn in turns { turn.index == index and turn.prospect.allows(disc) })
+  }
 }
 
 // Says that a dot has at least this drill, unless it can't.
-spec fn had_offer(sheet: Sheet, index: Int, limits: [Cells], drill: Cells) -> Bool {
-  0 <= index < min(limits.size, sheet.radii.size)
-    and (sheet.radii[index] >= drill.units
-      or drill > limits[index]
-      or not sheet.has_room(index, drill.units))
+spec fn had_offer(sheet: Sheet, turn: Turn, drill: Cells) -> Bool {
+  if turn.prospect.hole_of(drill) is some(hole) {
+    sheet.has_at_least(turn.index, drill.units) or not sheet.has_room(turn.index, hole)
+  }
 }
 
 // Holes only grow, so there's never more room later.
-proof fn offer_stands(before: Sheet, after: Sheet, index: Int, limits: [Cells], drill: Cells) {
-  require drill > 0, had_offer(before, index, limits, drill)
-  require after.gap == before.gap, after.places == before.places
-  require every at, radius in before.radii { radius <= after.radii[at] }
-  claim had_offer(after, index, limits, drill)
-}
-
-// Says that each dot wants a drill of the machine's, and that its limit is what the margin leaves.
-spec fn are_limits(
-  mask: Mask,
-  dots: [Dot],
-  places: [Point?],
-  tooling: Tooling,
-  wants: [Cells?],
-  limits: [Cells],
-) -> Bool {
-  places.size == dots.size
-    and wants.size == dots.size
-    and limits.size == dots.size
-    and every index, dot in dots {
-      wanted = wants[index] else 0
-      (if wants[index] is none { not dot.is_pinned } else { tooling.offers(wanted, dot.is_pinned) })
-        and limits[index] <= wanted
-        and every radius in 1..wanted.units + 1 {
-          fits_mask(mask, places[index], radius + tooling.margin.units)
-            == (radius <= limits[index].units)
-        }
-    }
+proof fn offer_stands(before: Sheet, after: Sheet, turn: Turn, drill: Cells) {
+  require drill > 0, had_offer(before, turn, drill), after.keeps_holes_of(before)
+  claim had_offer(after, turn, drill)
 }
 
 // A duplicate fits just when the first pin in its place does.
 proof fn first_pins_decide(
   mask: Mask,
   dots: [Dot],
-  places: [Point?],
   tooling: Tooling,
-  wants: [Cells?],
-  limits: [Cells],
+  increment: Increment,
+  prospects: [Prospect],
 ) {
-  require are_places(mask, dots, places), are_limits(mask, dots, places, tooling, wants, limits)
-
-  spec drill = tooling.pin_drill else tooling.drills[0]
+  require are_true(mask, dots, tooling, increment, prospects)
+  claim pins_are_in_place(dots, prospects)
   claim pins_fit(mask, dots, tooling)
-    == first_pins_fit(dots, limits, drill, tooling.gap.units, dots.size)
+    == first_pins_fit(dots, prospects, tooling.first_drill(true), tooling.gap.units, dots.size)
 
   prove every index, dot in dots {
     if dot.is_pinned {
@@ -206,27 +187,18 @@ proof fn first_pins_decide(
 }
 
 // Says that the pins have their holes, every free dot has had its chance, and each hole is of a
-// drill that's within its limit.
-spec fn is_finished(
-  sheet: Sheet,
-  dots: [Dot],
-  places: [Point?],
-  tooling: Tooling,
-  limits: [Cells],
-) -> Bool {
+// drill that it's allowed.
+spec fn is_finished(sheet: Sheet, dots: [Dot], tooling: Tooling, prospects: [Prospect]) -> Bool {
   sheet.gap == tooling.gap.units
-    and sheet.places.size == dots.size
-    and places.size == dots.size
-    and limits.size == dots.size
+    and prospects.size == dots.size
+    and is_as_allowed(sheet, prospects)
     and every index, dot in dots {
-      radius = sheet.radii[index]
-      sheet.places[index] == (places[index] else dot.point)
-        and (radius == 0
-          or (radius <= limits[index].units and tooling.offers(Cells.units(radius), dot.is_pinned)))
+      hole = sheet.holes[index]
+      (if hole is some(disc) { tooling.offers(Cells.units(disc.radius), dot.is_pinned) })
         and if dot.is_pinned {
-          (radius > 0) == is_first_pin(dots, index)
+          (hole is not none) == is_first_pin(dots, index)
         } else {
-          had_offer(sheet, index, limits, tooling.drills[0])
+          had_offer(sheet, Turn { index, prospect: prospects[index] }, tooling.drills[0])
         }
     }
 }
@@ -234,32 +206,27 @@ spec fn is_finished(
 proof fn finished_is_fair(
   mask: Mask,
   dots: [Dot],
-  places: [Point?],
   tooling: Tooling,
-  wants: [Cells?],
-  limits: [Cells],
+  increment: Increment,
+  prospects: [Prospect],
   sheet: Sheet,
   cuts: [Cut],
   index: Int,
 ) {
-  require are_limits(mask, dots, places, tooling, wants, limits),
-    is_finished(sheet, dots, places, tooling, limits)
-  require cuts.size == dots.size, 0 <= index < dots.size
-  require every at, cut in cuts {
-    cut == cut_of(dots[at], wants[at], limits[at], sheet.radii[at], tooling)
-  }
+  require are_true(mask, dots, tooling, increment, prospects), pins_fit(mask, dots, tooling)
+  require is_finished(sheet, dots, tooling, prospects),
+    cuts.size == dots.size,
+    0 <= index < dots.size
+  require every at, cut in cuts { cut == cut_of(dots[at], prospects[at], sheet.holes[at]) }
+  claim is_fair(mask, dots, tooling, increment, cuts, index)
 
-  claim is_fair(mask, dots, places, tooling, cuts, index)
-
-  for_gap = if sheet.radii[index] > 0 { sheet.radii[index] } else { tooling.drills[0].units }
-  prove every other, cut in cuts {
-    sheet.clears(index, for_gap, other)
-      == if other != index and cut is :hole(size, _) {
-        are_apart(
-          sheet.places[index],
-          sheet.places[other],
-          for_gap + tooling.gap.units + size.units,
-        )
-      }
+  if prospects[index] is :fits(center, _, _) {
+    disc = sheet.holes[index] else Disc { center, radius: tooling.drills[0].units }
+    prove every other, cut in cuts {
+      sheet.clears(index, disc, other)
+        == if other != index and cut is :hole(place, size, _) {
+          are_apart(center, place, disc.radius + tooling.gap.units + size.units)
+        }
+    }
   }
 }

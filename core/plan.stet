@@ -6,12 +6,12 @@ import json { Json }
 import math { pi }
 import ./clearance { stays_inside }
 import ./cutting {
-  Cut, PinDoesNotFit, Reason, are_places_apart, cuts, fits_mask, has_first_pin, is_fair,
-  is_first_pin, pins_fit,
+  Cut, PinDoesNotFit, Reason, cuts, has_first_pin, is_fair, is_first_pin, pins_fit,
 }
 import ./dot { Dot }
 import ./mask { Mask }
 import ./point { Cells, Point }
+import ./prospect { fits_mask }
 import ./sheet { are_apart }
 import ./stops { Increment, hole_place }
 import ./tooling { Tooling }
@@ -58,9 +58,8 @@ pub fn make_plan(mask: Mask, dots: [Dot], tooling: Tooling, increment: Increment
   claim if succeeds { result.has_holes_in_place(mask, dots, increment) }
   claim if succeeds { result.gives_true_reasons(mask, tooling, increment) }
 
-  places = dots.map(dot => hole_place(mask, dot, increment))
-  all = cuts(mask, dots, places, tooling)
-  (holes, left_out) = listed(dots, places, all)
+  all = cuts(mask, dots, tooling, increment)
+  (holes, left_out) = listed(dots, all)
   prove every index, dot in dots {
     if dot.is_pinned {
       any hole in holes { hole.is_pinned and hole.point == dot.point }
@@ -76,11 +75,10 @@ pub fn make_plan(mask: Mask, dots: [Dot], tooling: Tooling, increment: Increment
   Plan { holes, left_out, drills, open_area, dot_area }
 }
 
-fn listed(dots: [Dot], places: [Point?], all: [Cut]) -> (List<Hole>, List<LeftOut>) {
-  proved require all.size == dots.size and places.size == dots.size
+fn listed(dots: [Dot], all: [Cut]) -> (List<Hole>, List<LeftOut>) {
+  proved require all.size == dots.size
   claim lists_first(result.0, result.1, dots, dots.size)
     and follows(result.0, result.1, all, dots.size)
-  claim every hole in result.0 { places[hole.index] == hole.point }
   claim result.0.sum(hole => hole.share) + result.1.sum(dot => dot.share)
     == dots.sum(dot => dot.share)
 
@@ -92,10 +90,8 @@ fn listed(dots: [Dot], places: [Point?], all: [Cut]) -> (List<Hole>, List<LeftOu
 
     Dot { point, share, is_pinned, .. } = dots[index]
     match cut {
-      :hole(radius, wanted) => {
-        place = places[index] else panic("a hole is on the grid")
+      :hole(place, radius, wanted) =>
         holes.push(Hole { index, point: place, share, is_pinned, radius, wanted })
-      }
       :left_out(reason) => left_out.push(LeftOut { index, point, share, reason })
     }
   }

@@ -80,8 +80,8 @@ internal spec fn Plan.gives_true_reasons(
     keeps_margin = fits_mask(mask, place, smallest + tooling.margin.units)
     (if dot.reason is :at_edge { not keeps_margin })
       and if dot.reason is :crowded {
-        keeps_margin and any hole in @holes {
-          not are_places_apart(place, hole.point, smallest + tooling.gap.units + hole.radius.units)
+        keeps_margin and place is some(center) and any hole in @holes {
+          not are_apart(center, hole.point, smallest + tooling.gap.units + hole.radius.units)
         }
       }
   }
@@ -89,10 +89,12 @@ internal spec fn Plan.gives_true_reasons(
 
 // Says that the lists agree with the first count cuts.
 spec fn follows(holes: [Hole], left_out: [LeftOut], all: [Cut], count: Int) -> Bool {
-  (every hole in holes { all.get(hole.index) == Cut.hole(hole.radius, hole.wanted) })
+  (every hole in holes {
+    all.get(hole.index) == Cut.hole(hole.point, hole.radius, hole.wanted)
+  })
     and (every dot in left_out { all.get(dot.index) == Cut.left_out(dot.reason) })
     and every index, cut in all {
-      if index < count and cut is :hole(_, _) {
+      if index < count and cut is :hole(_, _, _) {
         any hole in holes { hole.index == index }
       }
     }

@@ -10,22 +10,25 @@ part sheet_proof
 
 import ./point { Point, Side, squared_distance, units_per_cell }
 
+pub data Disc { center: Point, radius: Int }
+
 pub type Sheet {
+  pub readonly width: Int,
+  pub readonly height: Int,
   pub readonly gap: Int,
-  // The places where a hole may go, and the radius of the hole at each, or 0 if it has none.
-  pub readonly places: List<Point>,
-  pub readonly radii: List<Int>,
-  width: Int,
-  height: Int,
+  // Each dot's hole, if it has one.
+  pub readonly holes: List<Disc?>,
   tile_side: Int,
   // The indexes of the holes in each bucket, by row and then by column. A tile's row and column
   // wrap around to give its bucket's.
   buckets: List<List<List<Int>>>,
 }
-  claim @gap >= 0 and @tile_side > 0 and @radii.size == @places.size
-  claim every radius in @radii { radius >= 0 }
-  claim every place in @places { place.x.units <= @width and place.y.units <= @height }
-  claim every index, radius in @radii { radius == 0 or @has_room(index, radius) }
+  claim @gap >= 0 and @tile_side > 0
+  claim every index, hole in @holes {
+    if hole is some(disc) {
+      disc.radius > 0 and @has_place(disc.center) and @has_room(index, disc)
+    }
+  }
   claim every index: Int {
     every column: Int {
       every row: Int {
@@ -46,19 +49,35 @@ pub spec fn are_apart(a: Point, b: Point, least: Int) -> Bool {
   across * across + down * down >= least * least
 }
 
-// Says that a hole of this radius at one of the places would keep the gap to every other.
-pub spec fn Sheet.has_room(self, index: Int, radius: Int) -> Bool {
-  every other in 0..@radii.size { @clears(index, radius, other) }
+pub spec fn Sheet.has_place(self, point: Point) -> Bool {
+  point.x.units <= @width and point.y.units <= @height
 }
 
-pub spec fn Sheet.clears(self, index: Int, radius: Int, other: Int) -> Bool {
-  if not (0 <= index < @places.size and 0 <= other < min(@places.size, @radii.size)) {
-    return false
-  }
+// Says that if a dot had this hole, it would keep the gap to every other dot's.
+pub spec fn Sheet.has_room(self, index: Int, disc: Disc) -> Bool {
+  every other in 0..@holes.size { @clears(index, disc, other) }
+}
 
-  other == index
-    or @radii[other] == 0
-    or are_apart(@places[index], @places[other], radius + @gap + @radii[other])
+pub spec fn Sheet.clears(self, index: Int, disc: Disc, other: Int) -> Bool {
+  if other != index and 0 <= other < @holes.size and @holes[other] is some(hole) {
+    are_apart(disc.center, hole.center, disc.radius + @gap + hole.radius)
+  }
+}
+
+// Says that a dot has a hole that's at least this large.
+pub spec fn Sheet.has_at_least(self, index: Int, radius: Int) -> Bool {
+  0 <= index < @holes.size and @holes[index] is some(hole) and hole.radius >= radius
+}
+
+// Says that this is the same sheet later on, with each hole still in its place and no smaller.
+pub spec fn Sheet.keeps_holes_of(self, earlier: Sheet) -> Bool {
+  (@width, @height, @gap) == (earlier.width, earlier.height, earlier.gap)
+    and @holes.size == earlier.holes.size
+    and every index, hole in earlier.holes {
+      if hole is some(disc) {
+        @holes[index] is some(now) and now.center == disc.center and now.radius >= disc.radius
+      }
+    }
 }
 
 // Makes a sheet without holes. Its sides are in cells. It's quickest if the holes that it's asked
@@ -66,25 +85,22 @@ pub spec fn Sheet.clears(self, index: Int, radius: Int, other: Int) -> Bool {
 pub fn Sheet.new(
   columns: Side,
   rows: Side,
-  take places: List<Point>,
+  dot_count: Size,
   gap: Int,
   usual_radius: Size,
 ) -> Sheet {
   require gap >= 0
-  proved require every place in places { place.column() < columns and place.row() < rows }
-  claim result.gap == gap and result.places == old places
-  claim every radius in result.radii { radius == 0 }
+  claim result.width == 100 * columns and result.height == 100 * rows and result.gap == gap
+  claim result.holes.size == dot_count and every hole in result.holes { hole is none }
 
-  // Its memory follows the number of places, whatever the size and shape of the grid.
-  claim every row in result.buckets {
-    result.buckets.size * row.size <= 3 * (result.places.size + 1)
-  }
+  // Its memory follows the number of dots, whatever the size and shape of the grid.
+  claim every row in result.buckets { result.buckets.size * row.size <= 3 * (dot_count + 1) }
 
   (width, height) = (columns * units_per_cell, rows * units_per_cell)
-  spacing = even_spacing(width, height, places.size + 1)
+  spacing = even_spacing(width, height, dot_count + 1)
   buckets = List.filled(height / spacing + 1, List.filled(width / spacing + 1, List<Int>()))
   tile_side = tile_side_for(spacing, usual_radius, gap)
-  Sheet { gap, radii: List.filled(places.size, 0), places, width, height, tile_side, buckets }
+  Sheet { width, height, gap, holes: List.filled(dot_count, none), tile_side, buckets }
 }
 
 // Returns how far apart this many holes would be if they covered the sheet evenly. A sheet gets a
@@ -106,22 +122,26 @@ fn tile_side_for(spacing: Int, usual_radius: Size, gap: Int) -> Int {
   max(min(spacing, 2 * usual_width + 1), gap)  // The 1 keeps a side above 0.
 }
 
-// Makes a hole at one of the places, or widens the one that's there if it's smaller. Returns false
-// and changes nothing if it would be closer than the gap to another.
-pub fn Sheet.drill(edit self, index: Int, radius: Int) -> Bool {
-  require radius > 0, 0 <= index < @places.size
-  claim result == (radius <= old @radii[index] or (old self).has_room(index, radius))
-  claim @gap == old @gap and @places == old @places
-  claim every at, size in old @radii {
-    @radii[at] == if result and at == index { max(size, radius) } else { size }
+// Makes a dot's hole, or widens the one that it has if that's smaller. Returns false and changes
+// nothing if it would be closer than the gap to another dot's.
+pub fn Sheet.drill(edit self, index: Int, disc: Disc) -> Bool {
+  require disc.radius > 0, 0 <= index < @holes.size
+  require if @holes[index] is some(hole) { hole.center == disc.center }
+  proved require @has_place(disc.center)
+
+  spec is_needed = not (old self).has_at_least(index, disc.radius)
+  claim result == (not is_needed or (old self).has_room(index, disc))
+  claim @keeps_holes_of(old self)
+  claim every at, hole in old @holes {
+    @holes[at] == if result and is_needed and at == index { disc } else { hole }
   }
 
-  if radius <= @radii[index] { return true }
-  if @is_crowded(index, radius) { return false }
+  if @holes[index] is some(hole) and hole.radius >= disc.radius { return true }
+  if @is_crowded(index, disc) { return false }
 
-  block = @tiles_near(index, radius)
+  block = @tiles_near(disc.center, disc.radius)
   add_to_block(edit @buckets, block, index)
-  @radii[index] = radius
+  @holes[index] = disc
   true
 }
 
@@ -139,43 +159,48 @@ fn add_to_block(edit buckets: List<List<List<Int>>>, block: Block, index: Int) {
   }
 }
 
-// Says whether a hole of this radius at one of the places would be closer than the gap to another.
-pub fn Sheet.is_crowded(self, index: Int, radius: Int) -> Bool {
-  require radius > 0, 0 <= index < @places.size
-  claim result == not @has_room(index, radius)
+// Says whether this hole of a dot's would be closer than the gap to another dot's.
+pub fn Sheet.is_crowded(self, index: Int, disc: Disc) -> Bool {
+  require disc.radius > 0
+  proved require @has_place(disc.center)
+  claim result == not @has_room(index, disc)
 
-  place = @places[index]
-  block = @tiles_near(index, radius.saturating_add(@gap))
+  reach = disc.radius.saturating_add(@gap)
+  block = @tiles_near(disc.center, reach)
   for row in block.top..block.bottom {
     for column in block.left..block.right {
-      invariant @clears_before(index, radius, block, column, row)
+      invariant @clears_before(index, disc, block, column, row)
 
       line = @buckets[row % @buckets.size]
       for other in line[column % line.size] {
         prove lists(@buckets, column, row, other)
-        needed = i128(radius) + i128(@gap) + i128(@radii[other])
-        if other != index and squared_distance(place, @places[other]) < needed * needed {
+        if other != index and @holes[other] is some(hole) and are_too_close(disc, hole, @gap) {
           return true
         }
       }
     }
   }
 
-  prove every other in 0..@radii.size { @clears(index, radius, other) } by {
-    @clears_if_searched(index, radius, radius.saturating_add(@gap), block, other)
+  prove every other in 0..@holes.size { @clears(index, disc, other) } by {
+    @clears_if_searched(index, disc, reach, block, other)
   }
 
   false
 }
 
-// Returns the tiles that are touched by the square which reaches this far from one of the places.
-fn Sheet.tiles_near(self, index: Int, reach: Int) -> Block {
-  proved require reach >= 0 and 0 <= index < @places.size
-  claim 0 <= result.left < result.right and 0 <= result.top < result.bottom
-  claim @is_block_near(result, index, reach)
+fn are_too_close(one: Disc, other: Disc, gap: Int) -> Bool {
+  needed = i128(one.radius) + i128(gap) + i128(other.radius)
+  squared_distance(one.center, other.center) < needed * needed
+}
 
-  (left, right) = tiles_within(@tile_side, reach, @places[index].x.units, @width)
-  (top, bottom) = tiles_within(@tile_side, reach, @places[index].y.units, @height)
+// Returns the tiles that are touched by the square which reaches this far from a place.
+fn Sheet.tiles_near(self, place: Point, reach: Int) -> Block {
+  proved require reach >= 0 and @has_place(place)
+  claim 0 <= result.left < result.right and 0 <= result.top < result.bottom
+  claim @is_block_near(result, place, reach)
+
+  (left, right) = tiles_within(@tile_side, reach, place.x.units, @width)
+  (top, bottom) = tiles_within(@tile_side, reach, place.y.units, @height)
   Block { left, right, top, bottom }
 }
 

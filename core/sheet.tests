@@ -1,30 +1,35 @@
 import random
 import ./point { Cells }
 
-fn sheet_of_two(gap: Int) -> Sheet {
-  Sheet.new(10, 10, [Point { x: 2, y: 2 }, Point { x: 5, y: 6 }], gap, usual_radius: 100)
+fn sheet_of_two(gap: Int) -> Sheet { Sheet.new(10, 10, dot_count: 2, gap: gap, usual_radius: 100) }
+
+// The two dots are 5 cells apart.
+fn Sheet.drill_dot(edit self, index: Int, radius: Int) -> Bool {
+  @drill(index, Disc { center: [Point { x: 2, y: 2 }, Point { x: 5, y: 6 }][index], radius })
 }
+
+fn Sheet.radii(self) -> List<Int> { @holes.map(hole => hole?.radius else 0) }
 
 test "exactly the gap is enough, and a hole that's refused keeps its size" {
   var sheet = sheet_of_two(gap: 100)
-  expect sheet.drill(0, 100) and sheet.drill(0, 150)
-  expect not sheet.drill(1, 251)
-  expect sheet.radii == [150, 0]
-  expect sheet.drill(1, 250)
-  expect not sheet.drill(0, 151)
-  expect sheet.radii == [150, 250]
+  expect sheet.drill_dot(0, 100) and sheet.drill_dot(0, 150)
+  expect not sheet.drill_dot(1, 251)
+  expect sheet.radii() == [150, 0]
+  expect sheet.drill_dot(1, 250)
+  expect not sheet.drill_dot(0, 151)
+  expect sheet.radii() == [150, 250]
 }
 
 test "a smaller drill leaves a hole as it is" {
   var sheet = sheet_of_two(gap: 0)
-  expect sheet.drill(0, 150) and sheet.drill(0, 100)
-  expect sheet.radii == [150, 0]
+  expect sheet.drill_dot(0, 150) and sheet.drill_dot(0, 100)
+  expect sheet.radii() == [150, 0]
 }
 
 test "the widest gap leaves room for one hole" {
   var sheet = sheet_of_two(gap: Int.max_value())
-  expect sheet.drill(1, 1) and sheet.drill(1, 400)
-  expect not sheet.drill(0, 200)
+  expect sheet.drill_dot(1, 1) and sheet.drill_dot(1, 400)
+  expect not sheet.drill_dot(0, 200)
 }
 
 test "a hole is refused just when trying every other finds one too close" (seed: u32) {
@@ -37,7 +42,7 @@ test "a hole is refused just when trying every other finds one too close" (seed:
   })
 
   gap = [0, 50, rng.below(600)][rng.below(3)]
-  var sheet = Sheet.new(columns, rows, places, gap, usual_radius: rng.between(10, 200))
+  var sheet = Sheet.new(columns, rows, places.size, gap, usual_radius: rng.between(10, 200))
   var radii = List.filled(places.size, 0)
   for _ in 0..200 {
     index = rng.below(places.size)
@@ -50,8 +55,8 @@ test "a hole is refused just when trying every other finds one too close" (seed:
         or across.units.pow(2) + down.units.pow(2) >= needed.pow(2)
     }
 
-    expect sheet.drill(index, radius) == fits
+    expect sheet.drill(index, Disc { center: places[index], radius }) == fits
     if fits { radii[index] = radius }
-    expect sheet.radii == radii
+    expect sheet.radii() == radii
   }
 }

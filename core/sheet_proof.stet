@@ -9,27 +9,30 @@ spec fn lists(buckets: [List<List<Int>>], column: Int, row: Int, index: Int) -> 
   line.size > 0 and line[column % line.size].has(index)
 }
 
-spec fn Sheet.has_hole(self, index: Int) -> Bool { 0 <= index < @radii.size and @radii[index] > 0 }
+spec fn Sheet.has_hole(self, index: Int) -> Bool {
+  0 <= index < @holes.size and @holes[index] is not none
+}
 
 // Says that there's a hole with this index, and that the square around it touches the tile.
 spec fn Sheet.touches(self, index: Int, column: Int, row: Int) -> Bool {
-  @has_hole(index) and @is_near(index, @radii[index], column, row)
+  0 <= index < @holes.size
+    and @holes[index] is some(hole)
+    and @is_near(hole.center, hole.radius, column, row)
 }
 
-spec fn Sheet.is_near(self, index: Int, reach: Int, column: Int, row: Int) -> Bool {
-  0 <= index < @places.size
-    and is_within(@tile_side, reach, @places[index].x.units, @width, column)
-    and is_within(@tile_side, reach, @places[index].y.units, @height, row)
+spec fn Sheet.is_near(self, place: Point, reach: Int, column: Int, row: Int) -> Bool {
+  is_within(@tile_side, reach, place.x.units, @width, column)
+    and is_within(@tile_side, reach, place.y.units, @height, row)
 }
 
 spec fn is_within(side: Int, reach: Int, at: Int, length: Int, tile: Int) -> Bool {
   max(at - reach, 0) < (tile + 1) * side and tile * side <= min(at + reach, length)
 }
 
-spec fn Sheet.is_block_near(self, block: Block, index: Int, reach: Int) -> Bool {
+spec fn Sheet.is_block_near(self, block: Block, place: Point, reach: Int) -> Bool {
   every column: Int {
     every row: Int {
-      @is_near(index, reach, column, row)
+      @is_near(place, reach, column, row)
         == (block.left <= column < block.right and block.top <= row < block.bottom)
     }
   }
@@ -65,12 +68,12 @@ spec fn adds(
 }
 
 // Says that a hole would keep the gap to all those in the tiles which have been passed.
-spec fn Sheet.clears_before(self, index: Int, radius: Int, block: Block, x: Int, y: Int) -> Bool {
+spec fn Sheet.clears_before(self, index: Int, disc: Disc, block: Block, x: Int, y: Int) -> Bool {
   every other: Int {
     every column: Int {
       every row: Int {
         if lists(@buckets, column, row, other) and block.has_passed(column, row, x, y) {
-          @clears(index, radius, other)
+          @clears(index, disc, other)
         }
       }
     }
@@ -81,23 +84,24 @@ spec fn Sheet.clears_before(self, index: Int, radius: Int, block: Block, x: Int,
 proof fn Sheet.clears_if_searched(
   self,
   index: Int,
-  radius: Int,
+  disc: Disc,
   reach: Int,
   block: Block,
   other: Int,
 ) {
-  require radius > 0, 0 <= index < @places.size, 0 <= other < @places.size
-  require reach >= min(radius + @gap, Int.max_value()), @is_block_near(block, index, reach)
-  require @clears_before(index, radius, block, block.left, block.bottom)
-  claim @clears(index, radius, other)
+  require disc.radius > 0, @has_place(disc.center), 0 <= other < @holes.size
+  require reach >= min(disc.radius + @gap, Int.max_value())
+  require @is_block_near(block, disc.center, reach)
+  require @clears_before(index, disc, block, block.left, block.bottom)
+  claim @clears(index, disc, other)
 
-  if not @clears(index, radius, other) {
-    (place, center, size) = (@places[index], @places[other], @radii[other])
-    close_along_both(place, center, radius + @gap + size)
+  if not @clears(index, disc, other) and @holes[other] is some(hole) {
+    (place, center) = (disc.center, hole.center)
+    close_along_both(place, center, disc.radius + @gap + hole.radius)
 
     // The hole's square and the one that was searched have a column in common, and a row.
-    shares_tile(@tile_side, place.x.units, reach, center.x.units, size, @width)
-    shares_tile(@tile_side, place.y.units, reach, center.y.units, size, @height)
+    shares_tile(@tile_side, place.x.units, reach, center.x.units, hole.radius, @width)
+    shares_tile(@tile_side, place.y.units, reach, center.y.units, hole.radius, @height)
   }
 }
 

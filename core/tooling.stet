@@ -71,6 +71,11 @@ internal spec fn Tooling.offers(self, radius: Cells, is_pinned: Bool) -> Bool {
   if is_pinned and @pin_drill is some(drill) { radius == drill } else { @drills.has(radius) }
 }
 
+// Returns the drill that a dot's hole starts with.
+internal fn Tooling.first_drill(self, is_pinned: Bool) -> Cells {
+  if is_pinned and @pin_drill is some(drill) { drill } else { @drills[0] }
+}
+
 // Returns the drill that a dot would get if there were room, or none if it's too small for any.
 internal fn Tooling.wanted_by(self, dot: Dot) -> Cells? {
   claim if result is some(drill) { @offers(drill, dot.is_pinned) } else { not dot.is_pinned }
