@@ -42,6 +42,7 @@ fn find_open_rows(rows: [List<Stretch>]) -> List<Int> {
   claim every row, stretches in rows { stretches.is_empty() or result.has(row) }
 
   var open_rows = List<Int>()
+  open_rows.reserve(rows.size)
   for row, stretches in rows {
     if not stretches.is_empty() { open_rows.push(row) }
   }

@@ -30,8 +30,7 @@ pub fn decide_fates(
   })
 
   territories = survey(picture, runs, is_unbalanced, (index, mass) => {
-    has_patience = patience.is_left_for(index)
-    is_unbalanced[index] or moving.needs_spans(settings, dots[index], has_patience, mass)
+    moving.needs_spans(settings, dots[index], patience.is_left_for(index), mass)
   })
 
   var fates = List.filled_by(dots.size, index => {

@@ -31,19 +31,26 @@ spec fn is_stretch_of(stretch: Stretch, line: [Bool]) -> Bool {
 }
 
 pub fn find_stretches(line: [Bool]) -> List<Stretch> {
-  proved require line.size <= max_side
+  require line.size <= max_side
   claim are_stretches_of(result, line)
 
-  var stretches = List<Stretch>(), column = 0
-  while column < line.size {
-    invariant 0 <= column <= line.size and are_stretches_before(stretches, line, column)
-    invariant column == 0 or column == line.size or not line[column - 1] or not line[column]
+  var stretches = List<Stretch>(), start = 0
+  for column, is_inside in line {
+    invariant 0 <= start <= column and (start == 0 or not line[start - 1])
+    invariant every done in start..column { line[done] }
+    invariant are_stretches_before(
+      stretches,
+      line,
+      if column < line.size and line[column] { start } else { column },
+    )
 
-    start = column
-    column += 1
-    if not line[start] { continue }
-    while column < line.size and line[column] { column += 1 }
-    stretches.push(Stretch { start: i32(start), end: i32(column) })
+    if not is_inside {
+      start = column + 1
+    } else if column + 1 == line.size or not line[column + 1] {
+      // Most lines have one stretch, and a list of one is quicker to make than to grow.
+      stretch = Stretch { start: i32(start), end: i32(column + 1) }
+      if stretches.is_empty() { stretches = [stretch] } else { stretches.push(stretch) }
+    }
   }
 
   stretches

@@ -8,30 +8,41 @@ import ./picture { Picture, Span }
 // touch its own. Most dots need neither, so they're only filled in on request.
 pub data Territory { mass: Mass = Mass {}, spans: List<Span> = [], neighbors: List<Int> = [] }
 
-// Returns a territory for each item of needs_neighbors. Whether a dot needs spans may depend on its
-// mass.
+// Returns a territory for each item of in_detail, with spans and neighbors where that's true. Any
+// other dot gets just its spans, if its mass shows that it needs them.
 pub fn survey(
   picture: Picture,
   runs: [Run],
-  needs_neighbors: [Bool],
+  in_detail: [Bool],
   needs_spans: fn(Int, Mass) -> Bool,
 ) -> List<Territory> {
-  var territories = List.filled(needs_neighbors.size, Territory {})
-  for run in runs { territories[run.dot].mass.add(picture.mass(run.span)) }
-
-  gets_spans = List.filled_by(territories.size, dot => needs_spans(dot, territories[dot].mass))
+  var territories = List.filled(in_detail.size, Territory {})
   for run in runs {
-    if gets_spans[run.dot] and picture.trimmed(run.span) is some(span) {
-      territories[run.dot].spans.push(span)
-    }
+    edit territory = territories[run.dot]
+    territory.mass.add(picture.mass(run.span))
+
+    // This is quickest now, while the run's cells are in the cache.
+    if in_detail[run.dot] { territory.add_span(picture, run.span) }
+  }
+
+  lacks_spans = List.filled_by(in_detail.size, dot => {
+    not in_detail[dot] and needs_spans(dot, territories[dot].mass)
+  })
+
+  for run in runs {
+    if lacks_spans[run.dot] { territories[run.dot].add_span(picture, run.span) }
   }
 
   each_border(runs, (one, other) => {
-    if needs_neighbors[one] { territories[one].neighbors.push_unique(other) }
-    if needs_neighbors[other] { territories[other].neighbors.push_unique(one) }
+    if in_detail[one] { territories[one].neighbors.push_unique(other) }
+    if in_detail[other] { territories[other].neighbors.push_unique(one) }
   })
 
   territories
+}
+
+fn Territory.add_span(edit self, picture: Picture, span: Span) {
+  if picture.trimmed(span) is some(inked) { @spans.push(inked) }
 }
 
 // Visits the dots of every two runs that lie side by side or one above the other.
