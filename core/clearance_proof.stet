@@ -73,13 +73,5 @@ proof fn room_is_clear(mask: Mask, point: Point, band: Band, most: Int) {
   require band.is_true_to(mask), most * most <= squared_room(point, band)
   claim every radius in 0..most + 1 {
     every row in band.top..band.bottom { clears_row(mask, point, radius, row) }
-  } by {
-    room_is_clear_of_row(mask, point, band, radius, row)
   }
-}
-
-proof fn room_is_clear_of_row(mask: Mask, point: Point, band: Band, radius: Int, row: Int) {
-  require band.is_true_to(mask), band.top <= row < band.bottom
-  require radius * radius <= squared_room(point, band)
-  claim clears_row(mask, point, radius, row)
 }

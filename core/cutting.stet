@@ -90,7 +90,6 @@ fn drill_pins(edit sheet: Sheet, dots: [Dot], prospects: [Prospect], drill: Cell
 
   var pins = List<Int>(), taken = Set<Point>()
   for index, dot in dots {
-    invariant sheet.keeps_holes_of(old sheet)
     invariant first_pins_fit(dots, prospects, drill, sheet.gap, index)
     invariant has_pin_holes(sheet, dots, drill, index)
     invariant every place: Point {
@@ -133,11 +132,7 @@ fn drill_in_turn(edit sheet: Sheet, turns: [Turn], drills: [Cells]) {
   claim every turn in turns { had_offer(sheet, turn, drills[0]) }
 
   drilled = start_holes(edit sheet, turns, drills[0])
-  spec started = sheet
   grow_holes(edit sheet, drilled, drills)
-  prove every turn in turns { had_offer(sheet, turn, drills[0]) } by {
-    offer_stands(started, sheet, turn, drills[0])
-  }
 }
 
 // Offers one drill to each dot in turn, and returns those that got it.
@@ -149,8 +144,6 @@ fn start_holes(edit sheet: Sheet, turns: [Turn], drill: Cells) -> List<Turn> {
 
   var drilled = List<Turn>()
   for at, turn in turns {
-    invariant only_grew(old sheet, sheet, turns, [drill])
-
     spec before = sheet
     if offer(edit sheet, turn, drill) { drilled.push(turn) }
     prove every done in turns[..at] { had_offer(sheet, done, drill) } by {
@@ -170,20 +163,12 @@ fn grow_holes(edit sheet: Sheet, turns: [Turn], drills: [Cells]) {
 
   starts = turns.map(turn => head_start(sheet, turn, drills))
   for at, turn in turns {
-    invariant only_grew(old sheet, sheet, turns, drills)
-
     if not offer(edit sheet, turn, starts[at]) { panic("two head starts can't meet") }
   }
 
   var growing = List.filled_by(turns.size, at => at)
   for drill in drills[1..] {
-    invariant only_grew(old sheet, sheet, turns, drills)
-
-    growing.retain(at => {
-      invariant only_grew(old sheet, sheet, turns, drills)
-
-      drill <= starts[at] or offer(edit sheet, turns[at], drill)
-    })
+    growing.retain(at => drill <= starts[at] or offer(edit sheet, turns[at], drill))
   }
 }
 

@@ -31,6 +31,5 @@ internal proof fn Picture.equal_if_same(self, other: Picture) {
   if @is_same_as(other) {
     @mask.equal_if_same(other.mask)
     prove every cell in 0..@running.size { @running[cell] == other.running[cell] }
-    prove @running == other.running
   }
 }

@@ -16,10 +16,6 @@ proof fn due_along(picture: Picture, dots: [Dot], run: Run, dot: Int) {
   claim due(picture, dots, dot, end) - due(picture, dots, dot, start)
     == if dot == run.dot { picture.weight_before(end) - picture.weight_before(start) } else { 0 }
 
-  prove every cell in start..end {
-    is_nearest(dots, dot, cell % picture.width, cell / picture.width) == (dot == run.dot)
-  }
-
   prove every cell in start..end + 1 {
     due(picture, dots, dot, cell) - due(picture, dots, dot, start)
       == if dot == run.dot { picture.weight_before(cell) - picture.weight_before(start) } else { 0 }

@@ -173,7 +173,6 @@ pub fn Sheet.is_crowded(self, index: Int, disc: Disc) -> Bool {
 
       line = @buckets[row % @buckets.size]
       for other in line[column % line.size] {
-        prove lists(@buckets, column, row, other)
         if other != index and @holes[other] is some(hole) and are_too_close(disc, hole, @gap) {
           return true
         }
