@@ -1,5 +1,7 @@
 // Which cells of a grid count. Dots and holes have to stay inside them.
 
+part mask_proof
+
 import ./point { Point, Side }
 import ./stretch { Stretch, find_stretches, stretch_with }
 
@@ -112,17 +114,4 @@ fn Mask.common_columns(self, top: Int, bottom: Int) -> List<Bool> {
   }
 
   columns
-}
-
-pub proof fn Mask.equal_if_same(self, other: Mask) {
-  require @width == other.width, @height == other.height
-  require every point: Point { @contains(point) == other.contains(point) }
-  claim self == other
-
-  prove every cell in 0..@cells.size { @cells[cell] == other.cells[cell] } by {
-    point = Point.of_cell(cell % @width, cell / @width)
-    prove @contains(point) == @cells[cell] and other.contains(point) == other.cells[cell]
-  }
-
-  prove @cells == other.cells
 }
